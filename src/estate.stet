@@ -1,0 +1,104 @@
+// The heirlooms, and the ways in which they're divided and change hands.
+import arrays
+import ./family { Relative }
+
+// A place in a will's list of heirs.
+pub type Place = Int where 0 <= it < 4
+
+// These are listed from the most valuable down, which is the order that halving counts in.
+pub table Heirloom | worth: u8 | place: Place {
+  dacha            | 10        | 0
+  piano            | 9         | 1
+  samovar          | 8         | 2
+  ring             | 7         | 0
+  violin           | 6         | 1
+  clock            | 5         | 0
+  sleigh           | 4         | 3
+  shawl            | 3         | 2
+  teacup           | 2         | 0
+  spoon            | 1         | 1
+}
+
+const heirloom_count = 10
+
+// Names each relative once. An heirloom goes to the heir who is named in its place.
+pub type Will = [Relative; 4] where names_everyone(it)
+
+pub fn names_everyone(heirs: [Relative; 4]) -> Bool {
+  [a, b, c, d] = heirs
+  a != b and a != c and a != d and b != c and b != d and c != d
+}
+
+pub fn backward(will: Will) -> Will { [will[3], will[2], will[1], will[0]] }
+
+// Who stands to inherit each heirloom.
+pub type Division { heirs: [Relative; heirloom_count] }
+
+pub fn Division.new(will: Will) -> Division {
+  claim every heirloom: Heirloom { result.heir(heirloom) == will[heirloom.place] }
+
+  Division { heirs: arrays.map(Heirloom.all, heirloom => will[heirloom.place]) }
+}
+
+pub fn Division.heir(self, heirloom: Heirloom) -> Relative { @heirs[Int(heirloom)] }
+
+// Returns all that a relative stands to inherit, from the most valuable down.
+pub fn Division.gift(self, relative: Relative) -> List<Heirloom> {
+  Heirloom.all.filter(heirloom => @heir(heirloom) == relative)
+}
+
+pub fn Division.worth(self, relative: Relative) -> Int {
+  Heirloom.all.sum(heirloom => if @heir(heirloom) == relative { Int(heirloom.worth) } else { 0 })
+}
+
+pub proof fn each_heirloom_has_one_heir(division: Division, heirloom: Heirloom) {
+  claim Relative.all.count(relative => division.gift(relative).has(heirloom)) == 1
+}
+
+pub fn Division.swapped(self, one: Relative, other: Relative) -> Division {
+  claim every heirloom: Heirloom {
+    was = @heir(heirloom)
+    result.heir(heirloom) == if was == one { other } else if was == other { one } else { was }
+  }
+
+  Division {
+    heirs: arrays.map(@heirs, heir => if heir == one {
+      other
+    } else if heir == other {
+      one
+    } else {
+      heir
+    }),
+  }
+}
+
+spec fn share(heirs: [Relative], relative: Relative) -> Int {
+  heirs.count(heir => heir == relative)
+}
+
+// Passes every second heirloom of one gift to another heir.
+pub fn Division.halved(self, from: Relative, to: Relative) -> Division {
+  // Nobody else loses or gains anything.
+  claim every at in 0..heirloom_count {
+    result.heirs[at] == @heirs[at] or (@heirs[at] == from and result.heirs[at] == to)
+  }
+
+  // The heir keeps half of the heirlooms, and the odd one.
+  claim if from != to { share(result.heirs, from) == (share(@heirs, from) + 1) / 2 }
+
+  var heirs = @heirs, is_second = false
+  for at, heir in @heirs {
+    invariant every later in at..heirloom_count { heirs[later] == @heirs[later] }
+    invariant is_second == (share(@heirs[..at], from) % 2 == 1)
+    invariant if from != to {
+      share(heirs, from) == share(@heirs, from) - share(@heirs[..at], from) / 2
+    }
+
+    if heir == from {
+      if is_second { heirs[at] = to }
+      is_second = not is_second
+    }
+  }
+
+  Division { heirs }
+}
