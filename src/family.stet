@@ -13,6 +13,8 @@ pub const seat_count = 4
 // A place in a round's order of writing. Seat 0 has the smallest doll.
 pub type Seat = Int where 0 <= it < seat_count
 
+pub const seats: [Seat; seat_count] = [0, 1, 2, 3]
+
 // Returns who is in a seat, in the round whose will is written by `testator`.
 pub fn seated(testator: Relative, seat: Seat) -> Relative {
   Relative.all[(Int(testator) + seat) % seat_count]
@@ -20,7 +22,7 @@ pub fn seated(testator: Relative, seat: Seat) -> Relative {
 
 // In a round, everyone has one seat.
 claim every testator: Relative, relative: Relative {
-  [0, 1, 2, 3].count(seat => seated(testator, seat) == relative) == 1
+  seats.count(seat => seated(testator, seat) == relative) == 1
 }
 
 // Once each relative has written a will, everyone has had every seat once.

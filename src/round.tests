@@ -1,0 +1,44 @@
+fn dealt(seed: Int, testator: Relative) -> Round {
+  var rng = random.new(seed)
+  Round.deal(testator, edit rng)
+}
+
+test "a hand is three different cards from the writer's pack" (
+  seed: Int,
+  testator: Relative,
+  seat: Seat,
+) {
+  cards = dealt(seed, testator).view(seat).hand.cards
+  expect cards.size == 3
+  expect notes.pack(seat, seated(testator, seat)).count(card => cards.has(card)) == 3
+}
+
+test "each writer sees the previous note itself, and the opening shows them all" (seed: Int) {
+  var round = dealt(seed, :clara), sealed = List<Doll>()
+  while round.next_seat() is some(seat) {
+    known = round.view(seat)
+    expect known.seen == sealed.last()?.note
+    expect known.own_note is none
+    expect known.claims == sealed.map(doll => doll.claimed)
+
+    bluff = Doll { note: known.hand.cards[0], claimed: known.hand.cards[1] }
+    round.seal(bluff)
+    sealed.push(bluff)
+  }
+
+  expect round.open().dolls == sealed
+  expect not round.may_seal(sealed[3])
+  expect family.seats.map(seat => round.view(2).known_note(seat))
+    == [none, sealed[1].note, sealed[2].note, none]
+}
+
+test "only a card in the hand can be sealed, but any in the pack can be claimed" (seed: Int) {
+  round = dealt(seed, :agata)
+  cards = round.view(0).hand.cards
+  for will in notes.pack(0, :agata) {
+    expect round.may_seal(Doll { note: will, claimed: will }) == cards.has(will)
+    expect round.may_seal(Doll { note: cards[0], claimed: will })
+  }
+
+  expect not round.may_seal(Doll { note: cards[0], claimed: :reversal })
+}
