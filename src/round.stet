@@ -8,6 +8,8 @@ import ./view { Hand, View }
 
 pub data Doll { note: Note, claimed: Note }
 
+pub fn Doll.is_honest(self) -> Bool { @claimed == @note }
+
 pub type Round { testator: Relative, hands: [Hand; seat_count], dolls: List<Doll> = [] }
   claim @dolls.size <= seat_count
   // Nobody seals a note that they weren't dealt.
