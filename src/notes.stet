@@ -112,3 +112,15 @@ pub fn read_all(nest: [Note]) -> List<Division> {
 
   divisions
 }
+
+// Reads a nest as its next writer would, if they believed everyone. They see its outermost note,
+// and go by the claims for the others. A note that has no claim yet is read as it's written.
+pub fn read_on_trust(claims: [Note], nest: [Note]) -> Reading? {
+  var reading: Reading? = none
+  for at, note in nest {
+    is_hearsay = at < nest.size - 1 and at < claims.size
+    reading = read_next(reading, if is_hearsay { claims[at] } else { note })
+  }
+
+  reading
+}

@@ -37,3 +37,9 @@ test "a pack has 24 different wills, or 10 different amendments" (seat: Seat, wr
 test "a swap is in the pack whichever heir is named first" (one: Relative, other: Relative) {
   expect pack(1, :boris).has(swap_of(one, other)) == (one != other)
 }
+
+test "a trusting writer believes the claims, except about the note in front of them" {
+  believed =
+    read_on_trust([by_age, cut, cut], [:will([:dima, :agata, :boris, :clara]), :reversal, trade])
+  expect believed?.division == outcome([by_age, cut, trade])
+}
