@@ -8,11 +8,14 @@ import ./notes { Note, Reading }
 import ./view { View }
 import ./estate
 
-// How often a writer is supposed to lie.
-const lie_rate = 0.3
+// How often a writer is supposed to lie when they have nothing to hide.
+const lie_rate = 0.25
+
+// A lie that hides this much of its writer's gift is supposed to be about three times as tempting.
+const worth_hiding = 25.0
 
 // How often a writer is supposed to pick a card for some reason other than its worth.
-const whim_rate = 0.2
+const whim_rate = 0.3
 
 // One way that the dolls could be filled.
 pub data Guess { nest: List<Note>, reading: Reading?, chance: F64 }
@@ -33,51 +36,71 @@ fn chance_of_missing(wanted: Int, pack_size: Int) -> F64 {
   chance
 }
 
-// Returns the chance that each card of a pack is sealed, by a writer who takes the inner notes to
-// read as `believed` and plays the card in their hand that leaves them the most.
-fn card_chances(pack: [Note], writer: Relative, believed: Reading?) -> List<F64> {
+// How one card looks to a writer: what it would leave them, and the chance that they seal it.
+data Appeal { worth: Int, chance: F64 }
+
+// Returns how each card of a pack looks to a writer who takes the inner notes to read as
+// `believed`, and mostly plays the card in their hand that leaves them the most.
+fn appeals(pack: [Note], writer: Relative, believed: Reading?) -> List<Appeal> {
   worths = pack.map(card => notes.read_next(believed, card).division.worth(writer))
   worths.map(worth => {
     better = worths.count(other => other > worth)
     tied = worths.count(other => other == worth)
     best_in_hand =
       chance_of_missing(better, pack.size) - chance_of_missing(better + tied, pack.size)
-    (1.0 - whim_rate) * best_in_hand / F64(tied) + whim_rate / F64(pack.size)
+    chance = (1.0 - whim_rate) * best_in_hand / F64(tied) + whim_rate / F64(pack.size)
+    Appeal { worth, chance }
   })
 }
 
-// Returns the chance of one particular claim, given the note that it's about.
-fn claim_chance(is_honest: Bool, pack_size: Int) -> F64 {
-  if is_honest { 1.0 - lie_rate } else { lie_rate / F64(pack_size - 1) }
+// Returns how a seat's pack looks to someone who has only heard the claims.
+fn public_appeals(view: View, seat: Seat) -> List<Appeal> {
+  appeals(view.pack(seat), view.writer(seat), notes.read_on_trust([], view.claims[..seat]))
+}
+
+// Returns the chance that a writer who has sealed one card of their pack claims another, or the
+// same. Liars like a story that sounds likely, and that leaves them looking too poor to rob.
+fn claim_chance(private: [Appeal], public: [Appeal], sealed: Int, claimed: Int) -> F64 {
+  urges = List.filled_by(public.size, card => {
+    if card == sealed { return 1.0 - lie_rate }
+
+    hidden_worth = private[sealed].worth - public[card].worth
+    lie_rate * public[card].chance * (F64(hidden_worth) / worth_hiding).exp()
+  })
+
+  urges[claimed] / urges.sum()
+}
+
+fn position(pack: [Note], claimed: Note) -> Int {
+  pack.find(claimed) else panic("only a card of the pack can be claimed")
 }
 
 // Returns each way to put this seat's doll around a guess at the ones inside it.
 fn wrap(inner: Guess, view: View, seat: Seat) -> List<Guess> {
-  pack = notes.pack(seat, view.writer(seat))
-  believed = notes.read_on_trust(view.claims, inner.nest)
-  chances = card_chances(pack, view.writer(seat), believed)
+  pack = view.pack(seat)
+  private = appeals(pack, view.writer(seat), notes.read_on_trust(view.claims, inner.nest))
+  var chances = private.map(appeal => appeal.chance)
+  if seat == view.seat {
+    for edit chance in chances { chance = 1.0 }  // A relative learns nothing from their own choice.
+  } else if view.claims.get(seat) is some(claimed) {
+    public = public_appeals(view, seat)
+    for sealed in 0..pack.size {
+      chances[sealed] *= claim_chance(private, public, sealed, position(pack, claimed))
+    }
+  }
 
-  var guesses = List<Guess>()
+  var wrapped = List<Guess>()
   for at, note in pack {
     if view.known_note(seat) is some(known) and note != known { continue }
 
-    // A relative learns nothing from their own choice.
-    var chance = inner.chance
-    if seat != view.seat {
-      chance *= chances[at]
-      if view.claims.get(seat) is some(claimed) {
-        chance *= claim_chance(claimed == note, pack.size)
-      }
-    }
-
-    guesses.push(Guess {
+    wrapped.push(Guess {
       nest: inner.nest + [note],
       reading: notes.read_next(inner.reading, note),
-      chance,
+      chance: inner.chance * chances[at],
     })
   }
 
-  guesses
+  wrapped
 }
 
 // Returns every way that the round could end, as far as this relative can tell. That includes the
@@ -102,10 +125,11 @@ pub fn suspicions(view: View) -> List<F64> {
 // Returns how much this relative's claim would look like a lie, to one who had only heard the
 // claims.
 pub fn public_suspicion(view: View, claimed: Note) -> F64 {
-  pack = notes.pack(view.seat, view.me())
-  at = pack.find(claimed) else panic("only a card of the pack can be claimed")
-  sealed = card_chances(pack, view.me(), notes.read_on_trust([], view.claims))[at]
-  as_truth = sealed * claim_chance(true, pack.size)
-  as_lie = (1.0 - sealed) * claim_chance(false, pack.size)
-  as_lie / (as_lie + as_truth)
+  public = public_appeals(view, view.seat)
+  said = position(view.pack(view.seat), claimed)
+  chances = List.filled_by(public.size, sealed => {
+    public[sealed].chance * claim_chance(public, public, sealed, said)
+  })
+
+  1.0 - chances[said] / chances.sum()
 }

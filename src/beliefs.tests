@@ -37,11 +37,15 @@ test "every nest that fits is given some chance, and no other" {
 
 test "the chances of a pack's cards add up to 1" (seat: Seat, writer: Relative) {
   believed = notes.read_next(none, boris_first)
-  expect is_close(card_chances(notes.pack(seat, writer), writer, believed).sum(), 1.0)
+  expect is_close(
+    appeals(notes.pack(seat, writer), writer, believed).sum(appeal => appeal.chance),
+    1.0,
+  )
 }
 
 test "a selfless claim looks more like a lie than a greedy one" {
   clara = clara_sees(:halve(:agata, :boris))
-  expect public_suspicion(clara, :swap(:clara, :dima)) > 0.5
-  expect public_suspicion(clara, :swap(:boris, :clara)) < 0.25
+  greedy = public_suspicion(clara, :swap(:boris, :clara))
+  expect greedy < 0.25
+  expect public_suspicion(clara, :swap(:clara, :dima)) > 3.0 * greedy
 }

@@ -7,16 +7,16 @@ pub type Place = Int where 0 <= it < 4
 
 // These are listed from the most valuable down, which is the order that halving counts in.
 pub table Heirloom | worth: u8 | place: Place {
-  dacha            | 10        | 0
-  piano            | 9         | 1
-  samovar          | 8         | 2
-  ring             | 7         | 0
-  violin           | 6         | 1
-  clock            | 5         | 0
-  sleigh           | 4         | 3
-  shawl            | 3         | 2
-  teacup           | 2         | 0
-  spoon            | 1         | 1
+  dacha            | 20        | 0
+  piano            | 16        | 1
+  samovar          | 13        | 2
+  ring             | 12        | 0
+  violin           | 11        | 1
+  clock            | 9         | 0
+  sleigh           | 7         | 3
+  shawl            | 6         | 2
+  teacup           | 4         | 0
+  spoon            | 2         | 1
 }
 
 const heirloom_count = 10

@@ -5,7 +5,7 @@ test "a will leaves four, three, two and one heirlooms" {
   expect by_age.gift(:boris) == [:piano, :violin, :spoon]
   expect by_age.gift(:clara) == [:samovar, :shawl]
   expect by_age.gift(:dima) == [:sleigh]
-  expect Relative.all.map(relative => by_age.worth(relative)) == [24, 16, 11, 4]
+  expect Relative.all.map(relative => by_age.worth(relative)) == [45, 29, 19, 7]
 }
 
 test "the heirlooms are listed from the most valuable down" {
@@ -25,6 +25,6 @@ test "halving moves every second heirloom" {
 
 test "halving a single heirloom moves nothing" { expect by_age.halved(:dima, :agata) == by_age }
 
-test "the gifts are always worth 55 between them" (division: Division) {
-  expect Relative.all.sum(relative => division.worth(relative)) == 55
+test "the gifts are always worth 100 between them" (division: Division) {
+  expect Relative.all.sum(relative => division.worth(relative)) == 100
 }

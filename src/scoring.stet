@@ -3,8 +3,8 @@ import ./estate { Division, Heirloom }
 import ./family { Relative, Seat, seat_count, seats }
 import ./round { Opening }
 
-pub const keepsake_bonus = 6
-pub const bluff_bonus = 4   // For a false claim that nobody challenges.
+pub const keepsake_bonus = 10
+pub const bluff_bonus = 3   // For a false claim that nobody challenges.
 pub const liar_pays = 4     // To each relative who challenges a false claim.
 pub const accuser_pays = 2  // To the writer, for challenging a true claim.
 

@@ -18,12 +18,12 @@ const sample = Opening {
 test "a round is scored from its heirlooms, keepsakes, bluffs and challenges" {
   challenges: Challenges = [1, 2, none, 1]
   expect seats.map(seat => score(sample, challenges, seat)) == [
-    Score { heirlooms: 15, keepsake: 0, own_claim: 0, challenge: 4 },
-    Score { heirlooms: 25, keepsake: 6, own_claim: -8, challenge: -2 },
-    Score { heirlooms: 11, keepsake: 0, own_claim: 2, challenge: 0 },
-    Score { heirlooms: 4, keepsake: 6, own_claim: 4, challenge: 4 },
+    Score { heirlooms: 29, keepsake: 0, own_claim: 0, challenge: 4 },
+    Score { heirlooms: 45, keepsake: 10, own_claim: -8, challenge: -2 },
+    Score { heirlooms: 19, keepsake: 0, own_claim: 2, challenge: 0 },
+    Score { heirlooms: 7, keepsake: 10, own_claim: 3, challenge: 4 },
   ]
-  expect score(sample, challenges, 1).total() == 21
+  expect score(sample, challenges, 1).total() == 45
 }
 
 test may_challenge {

@@ -21,6 +21,8 @@ pub fn View.me(self) -> Relative { @writer(@seat) }
 
 pub fn View.writer(self, seat: Seat) -> Relative { seated(@testator, seat) }
 
+pub fn View.pack(self, seat: Seat) -> List<Note> { notes.pack(seat, @writer(seat)) }
+
 // Returns the note in a doll, if this relative wrote it or saw it.
 pub fn View.known_note(self, seat: Seat) -> Note? {
   if seat == @seat { @own_note } else if seat + 1 == @seat { @seen } else { none }
