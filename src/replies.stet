@@ -1,0 +1,66 @@
+// Understands what a player types.
+import ./family { Relative, Seat, seats }
+import ./estate { Will }
+import ./notes { Note }
+import ./scoring
+import ./view { View }
+
+// Without these, a note reads the same whether it's typed in short or as the game prints it.
+const filler: List<Text> = ["and", "gift", "gifts", "note", "the", "to", "with", "within"]
+
+// Returns the words of a line that matter, in lower case.
+pub fn words(line: Str) -> List<Text> {
+  plain = line.lower_ascii().replace(",", " ").replace("'s", " ")
+  plain.words().map(word => "{word.trim_suffix(".")}").filter(word => not filler.has(word))
+}
+
+// Any beginning of a name will do.
+fn relative(word: Str) -> Relative? {
+  Relative.all.first_where(named => not word.is_empty() and named.name.starts_with(word))
+}
+
+fn spelled_note(reply: [Text], writer: Relative) -> Note? {
+  match reply {
+    ["will", a, b, c, d] => {
+      :will(try Will.of([try relative(a), try relative(b), try relative(c), try relative(d)]))
+    }
+    ["swap", one, other] => notes.swap_of(try relative(one), try relative(other))
+    ["halve", heir] => :halve(try relative(heir), writer)
+    ["reverse"] => :reversal
+    else => none
+  }
+}
+
+// A note is named by its number in the hand, or is spelled out.
+fn named_note(reply: [Text], view: View) -> Note? {
+  if reply is [word] and word.to_int() is some(number) and 1 <= number <= view.hand.cards.size {
+    return view.hand.cards[number - 1]
+  }
+
+  spelled_note(reply, view.me())
+}
+
+// Reads which card to seal.
+pub fn card(reply: [Text], view: View) -> Note? {
+  note = try named_note(reply, view)
+  if view.hand.cards.has(note) { note } else { none }
+}
+
+// Reads what to say about the card that was sealed.
+pub fn claimed(reply: [Text], view: View, sealed: Note) -> Note? {
+  if reply is [] | ["truth"] { return sealed }
+
+  note = try named_note(reply, view)
+  if view.pack(view.seat).has(note) { note } else { none }
+}
+
+pub type Challenge = nobody | against(Seat)
+
+pub fn challenge(reply: [Text], view: View) -> Challenge? {
+  if reply is [] | ["no"] | ["nobody"] { return :nobody }
+
+  [word] = reply else return none
+  accused = try relative(word)
+  seat = try seats.first_where(place => view.writer(place) == accused)
+  if scoring.may_challenge(view.seat, seat) { :against(seat) } else { none }
+}
