@@ -1,0 +1,39 @@
+import ./view { Hand }
+
+// Clara has caught Boris in a lie.
+const clara = View {
+  testator: :agata,
+  seat: 2,
+  hand: Hand {
+    cards: [:swap(:boris, :clara), :halve(:agata, :clara), :reversal],
+    keepsake: :violin,
+  },
+  seen: :swap(:agata, :boris),
+  own_note: none,
+  claims: [:will([:agata, :boris, :clara, :dima]), :reversal],
+}
+
+test "a turn shows the note that was seen, and what each card would do" {
+  expect turn(clara) == """
+
+    Your turn, Clara. You have the third doll.
+      Boris lied! The note says to swap Agata and Boris.
+      If nobody lied before that, the gifts are:
+        Agata  29  piano, violin and spoon
+        Boris  45  dacha, ring, clock and teacup
+        Clara  19  samovar and shawl
+        Dima    7  sleigh
+      Your secret keepsake is the violin, and your cards are:
+        1. swap Boris and Clara     you'd have 45
+        2. halve Agata's gift       you'd have 30 + keepsake
+        3. reverse the note within  you'd have 19
+    """
+}
+
+test "only the writers of unseen notes are offered for a challenge" {
+  expect challenge_question(clara).starts_with("Do you challenge Agata or Dima? ")
+}
+
+test "the rules price each gift" {
+  expect rules().contains("2nd heir  29  piano 16, violin 11, spoon 2\n")
+}
