@@ -1,11 +1,11 @@
 // These tests run the real main on a simulated machine.
-import server/scenarios { run_command }
+import server/scenarios { becomes_true, run_command, start_command }
 
 fn with_game(scene: fn()) { scenarios.run(main, autostart: false, scene) }
 
 test "the seats rotate through four rounds, and every note is read out" with scenarios {
   with_game(() => {
-    played = run_command("--seed 1")
+    played = run_command("--watch --seed 1")
     expect played.exit_code == 0
     expect played.stdout.lines().filter(line => line.starts_with("=====")) == [
       "===== Round 1 of 4: Agata, then Boris, then Clara, then Dima =====",
@@ -18,6 +18,61 @@ test "the seats rotate through four rounds, and every note is read out" with sce
 }
 
 test "a wrong option is refused" with scenarios {
-  arguments = each("--seed -1", "--seed many", "extra")
+  arguments = each("--seed -1", "--seed many", "--as igor", "extra")
   with_game(() => { expect run_command(arguments).exit_code == 2 })
+}
+
+// Seals the first card, tells the truth, challenges nobody and changes seats.
+const quiet_round = "1\n\n\n\n"
+
+test "any relative can play a whole game, honestly or not" with scenarios {
+  relative = each(Relative.all)
+  (moves, verdict) = each((quiet_round, "told the truth"), ("1\n2\nno\n\n", "LIED"))
+  with_game(() => {
+    played = run_command("--seed 2 --as {relative.name}", input: moves.repeat(4))
+    expect played.exit_code == 0
+    expect played.stdout.count("    {relative.title} {verdict}") == 4
+    expect played.stdout.ends_with(" points.\n")
+    expect played.stdout.lines().all(line => line.size <= 80)
+  })
+}
+
+test "the player's claim and challenge are announced" with scenarios {
+  with_game(() => {
+    played = run_command("--seed 3 --as agata", input: "1\nwill d c b a\nclara\nquit\n")
+    expect played.stdout.contains(
+      "Agata seals the smallest doll.\n    \"My note says to will the gifts to Dima, Clara, Boris and"
+    )
+    expect played.stdout.contains("Agata points at Clara.")
+  })
+}
+
+test "mistakes and calls for help don't change the game" with scenarios {
+  with_game(() => {
+    clean = run_command("--seed 4", input: "1\n\n\nquit\n").stdout
+    clumsy = run_command("--seed 4", input: "\n9\nhelp\n1\nhalve dima\n\nclara\n\nquit\n").stdout
+    expect clumsy.count("That isn't one of your cards.") == 2
+    expect clumsy.count("That isn't a note that you could have written.") == 1
+    expect clumsy.count("Name one relative whose note you haven't seen.") == 1
+    expect clumsy.count(prompts.rules()) == 2
+    expect clean.contains("The dolls are opened")
+    expect clumsy.cut_text("The dolls are opened").1 == clean.cut_text("The dolls are opened").1
+  })
+}
+
+test "a question is printed whole before the game waits, and the player can quit" with scenarios {
+  with_game(() => {
+    process = start_command("")
+    expect becomes_true(1s, () => process.stdout().ends_with("from 1 to 3.\n"))
+    process.type_text("quit\n")
+    expect process.wait_for_exit(1s) == 0
+  })
+}
+
+test "input that ends early is reported" with scenarios {
+  with_game(() => {
+    played = run_command("--seed 5", input: "1\n")
+    expect played.exit_code == 1
+    expect played.stderr == "dolls: the input ended before the game did\n"
+  })
 }

@@ -3,8 +3,17 @@
 set -eu
 
 # A seed repeats its game, and another seed doesn't.
-"$PROGRAM" --seed 7 > first
-"$PROGRAM" --seed 7 > again
-"$PROGRAM" --seed 18446744073709551615 > other
+"$PROGRAM" --watch --seed 7 > first
+"$PROGRAM" --watch --seed 7 > again
+"$PROGRAM" --watch --seed 18446744073709551615 > other
 cmp first again
 test "$(grep ' wrote: ' first)" != "$(grep ' wrote: ' other)"
+
+# A huge line and one that isn't UTF-8 are refused, and the game goes on to its end.
+{
+  head -c 1000000 /dev/zero | tr '\0' x
+  printf '\n\377\376\n'
+  for _ in 1 2 3 4; do printf '1\r\n2\r\n\r\n\r\n'; done
+} | "$PROGRAM" --seed 7 > played
+test "$(grep -c "That isn't one of your cards" played)" = 2
+tail -n 1 played | grep -q ' points\.$'

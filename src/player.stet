@@ -1,0 +1,62 @@
+// Asks the person at the terminal for their moves.
+import io
+import system
+import ./family { Seat }
+import ./prompts
+import ./replies
+import ./round { Doll }
+import ./view { View }
+
+pub type Left = quit | input_ended
+
+// Repeats a question until `understand` accepts the reply. `refusal` says why it wouldn't.
+fn ask<T: Owned>(question: Str, refusal: Str, understand: fn([Text]) -> T?) -> T {
+  loop {
+    Console.print(question)
+    line = io.read_stdin_line(system.no_limit) else fail Left.input_ended
+    reply = replies.words(line.utf8_lossy())
+    match reply {
+      ["quit"] | ["q"] => fail Left.quit
+      ["help"] | ["?"] => Console.print("{prompts.rules()}\n")
+      else => {
+        if understand(reply) is some(answer) { return answer }
+        Console.print(refusal)
+      }
+    }
+  }
+}
+
+pub fn choose_doll(view: View) -> Doll {
+  Console.print(prompts.turn(view))
+  note = ask(
+    prompts.card_question(view),
+    "That isn't one of your cards.",
+    reply => replies.card(reply, view),
+  )
+  claimed = ask(
+    prompts.claim_question(view),
+    "That isn't a note that you could have written.",
+    reply => replies.claimed(reply, view, note),
+  )
+  Console.print("")
+  Doll { note, claimed }
+}
+
+pub fn choose_challenge(view: View) -> Seat? {
+  Console.print("")
+  answer = ask(
+    prompts.challenge_question(view),
+    "Name one relative whose note you haven't seen.",
+    reply => replies.challenge(reply, view),
+  )
+  match answer {
+    :against(seat) => seat
+    :nobody => none
+  }
+}
+
+// Gives the player time to read the opening before it scrolls away. Any reply will do.
+pub fn wait_to_rotate() {
+  Console.print("")
+  _ = ask(prompts.rotation_question, "", _ => some(true))
+}
