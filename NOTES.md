@@ -15,3 +15,15 @@
 5. Nobody seals a note that they weren't dealt.
 6. An honest claim never costs its writer a point.
 7. Everyone sits in every seat once in a game.
+
+## Other rules that a player would notice
+- A hand is three different cards from the writer's own pack, so two relatives can hold the same card. The first writer's pack has the 24 orders of the heirs. The others have six swaps, three halvings and a reversal.
+- Hands and keepsakes are dealt afresh each round. Two relatives can long for the same keepsake, which is worth 10 more to each.
+- Any note of the writer's pack can be claimed, even if it isn't in their hand. Nobody can halve their own gift.
+- Halving a gift of one heirloom moves nothing.
+- Each relative may challenge one claim in a round, and decides without hearing the other challenges.
+- A liar pays each challenger 4, a wrong challenger pays the writer 2, and a lie that nobody challenges earns 3. A score can go below 0.
+- Relatives who tie for the most points share the win.
+- A reply that isn't understood is asked for again, and costs nothing.
+- `--watch` reads no input, and overrides `--as`.
+- The exit code is 0 after a whole game or `quit`, 1 if the input ends early or can't be read, and 2 for a wrong option.

@@ -76,3 +76,18 @@ test "input that ends early is reported" with scenarios {
     expect played.stderr == "dolls: the input ended before the game did\n"
   })
 }
+
+test "nobody reacts to a note that they haven't seen" with scenarios {
+  seed = each(1..=6)
+  with_game(() => {
+    // Dima writes last, and makes the same claim whichever card he seals.
+    games = ["1", "2", "3"].map(card => {
+      run_command("--seed {seed}", input: "{card}\n1\n\nquit\n").stdout
+    })
+
+    for other in games[1..] {
+      expect other != games[0]
+      expect other.cut_text("The dolls are opened").0 == games[0].cut_text("The dolls are opened").0
+    }
+  })
+}

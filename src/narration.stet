@@ -8,11 +8,11 @@ import ./wording
 
 pub fn round_begins(number: Int, testator: Relative) -> Text {
   order = seats.map(seat => seated(testator, seat).title).join(", then ")
-  "\n===== Round {number} of {seat_count}: {order} =====\n"
+  "\n===== Round {number} of {seat_count}: {order} ====="
 }
 
 pub fn sealing(writer: Relative, seat: Seat, claimed: Note) -> Text {
-  "{writer.title} seals the {wording.doll(seat)}.\n    \"My note says to {wording.order(claimed)}.\""
+  "\n{writer.title} seals the {wording.doll(seat)}.\n    \"My note says to {wording.order(claimed)}.\""
 }
 
 pub fn challenging(testator: Relative, challenges: Challenges) -> Text {

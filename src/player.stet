@@ -38,7 +38,6 @@ pub fn choose_doll(view: View) -> Doll {
     "That isn't a note that you could have written.",
     reply => replies.claimed(reply, view, note),
   )
-  Console.print("")
   Doll { note, claimed }
 }
 

@@ -61,7 +61,7 @@ fn glimpse(view: View) -> Text? {
 fn outlook(view: View, believed: Reading?, card: Note) -> Text {
   division = notes.read_next(believed, card).division
   keepsake = if division.heir(view.hand.keepsake) == view.me() { " + keepsake" } else { "" }
-  "you'd have {division.worth(view.me())}{keepsake}"
+  "(you'd get {division.worth(view.me())}{keepsake})"
 }
 
 pub fn turn(view: View) -> Text {
@@ -86,7 +86,7 @@ pub fn turn(view: View) -> Text {
 
   lines.push("  Your secret keepsake is the {view.hand.keepsake.name}, and your cards are:")
   for at, card in view.hand.cards {
-    lines.push("    {at + 1}. {wording.order(card).pad_end(24)} {outlook(view, believed, card)}")
+    lines.push("    {at + 1}. {wording.order(card).pad_end(23)}  {outlook(view, believed, card)}")
   }
 
   lines.join("\n")
@@ -103,7 +103,10 @@ pub fn claim_question(view: View) -> Text {
     "\"swap boris clara\", \"halve {view.testator.name}\" or \"reverse\""
   }
 
-  "What do you claim? Press Enter for the truth, or bluff with a card's number\nor any note, such as {examples}."
+  """
+    What do you claim? Press Enter for the truth, or bluff with a card's number
+    or any note, such as {examples}.
+    """
 }
 
 pub fn challenge_question(view: View) -> Text {

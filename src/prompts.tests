@@ -24,9 +24,9 @@ test "a turn shows the note that was seen, and what each card would do" {
         Clara  19  samovar and shawl
         Dima    7  sleigh
       Your secret keepsake is the violin, and your cards are:
-        1. swap Boris and Clara     you'd have 45
-        2. halve Agata's gift       you'd have 30 + keepsake
-        3. reverse the note within  you'd have 19
+        1. swap Boris and Clara     (you'd get 45)
+        2. halve Agata's gift       (you'd get 30 + keepsake)
+        3. reverse the note within  (you'd get 19)
     """
 }
 
