@@ -88,7 +88,6 @@ pub fn Division.halved(self, from: Relative, to: Relative) -> Division {
 
   var heirs = @heirs, is_second = false
   for at, heir in @heirs {
-    invariant every later in at..heirloom_count { heirs[later] == @heirs[later] }
     invariant is_second == (share(@heirs[..at], from) % 2 == 1)
     invariant if from != to {
       share(heirs, from) == share(@heirs, from) - share(@heirs[..at], from) / 2

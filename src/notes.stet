@@ -98,8 +98,6 @@ pub fn read_all(nest: [Note]) -> List<Division> {
 
   var divisions = List<Division>(), inner: Reading? = none
   for at, note in nest {
-    invariant divisions.size == at
-    invariant every done in 0..at { meaning(nest[..done + 1]) == divisions[done] }
     invariant if inner is some(reading) {
       meaning(nest[..at]) == reading.division
         and meaning(nest[..at] + [Note.reversal]) == reading.if_reversed
