@@ -1,5 +1,4 @@
 // The heirlooms, and the ways in which they're divided and change hands.
-import arrays
 import ./family { Relative }
 
 // A place in a will's list of heirs.
@@ -37,7 +36,9 @@ pub type Division { heirs: [Relative; heirloom_count] }
 pub fn Division.new(will: Will) -> Division {
   claim every heirloom: Heirloom { result.heir(heirloom) == will[heirloom.place] }
 
-  Division { heirs: arrays.map(Heirloom.all, heirloom => will[heirloom.place]) }
+  var heirs = [will[0]; heirloom_count]
+  for at, heirloom in Heirloom.all { heirs[at] = will[heirloom.place] }
+  Division { heirs }
 }
 
 pub fn Division.heir(self, heirloom: Heirloom) -> Relative { @heirs[Int(heirloom)] }
@@ -61,15 +62,12 @@ pub fn Division.swapped(self, one: Relative, other: Relative) -> Division {
     result.heir(heirloom) == if was == one { other } else if was == other { one } else { was }
   }
 
-  Division {
-    heirs: arrays.map(@heirs, heir => if heir == one {
-      other
-    } else if heir == other {
-      one
-    } else {
-      heir
-    }),
+  var heirs = @heirs
+  for edit heir in heirs {
+    if heir == one { heir = other } else if heir == other { heir = one }
   }
+
+  Division { heirs }
 }
 
 spec fn share(heirs: [Relative], relative: Relative) -> Int {

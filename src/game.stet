@@ -29,7 +29,7 @@ fn Game.seal_dolls(edit self, edit round: Round) {
       computer.choose_doll(view, edit @dice)
     }
 
-    round.seal(doll)
+    round.seal(doll)  // allow(slow-guard): every move is checked, against 24 cards at most
     Console.print(narration.sealing(view.me(), seat, doll.claimed))
   }
 }

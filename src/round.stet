@@ -1,5 +1,4 @@
 // Keeps a round's secrets: everyone's cards, and the notes in the dolls.
-import arrays
 import random
 import ./estate { Heirloom }
 import ./family { Relative, Seat, seat_count, seated }
@@ -20,15 +19,20 @@ pub type Round { testator: Relative, hands: [Hand; seat_count], dolls: List<Doll
   }
   claim every method { @hands == old @hands and @testator == old @testator }
 
-fn deal_hand(seat: Seat, writer: Relative, edit rng: random.Rng) -> Hand {
+fn deal_hand(testator: Relative, seat: Seat, edit rng: random.Rng) -> Hand {
   Hand {
-    cards: rng.sample(notes.pack(seat, writer), view.hand_size),
+    cards: rng.sample(notes.pack(seat, seated(testator, seat)), view.hand_size),
     keepsake: Heirloom.all[rng.below(Heirloom.all.size)],
   }
 }
 
 pub fn Round.deal(testator: Relative, edit rng: random.Rng) -> Round {
-  hands = arrays.map(family.seats, seat => deal_hand(seat, seated(testator, seat), edit rng))
+  hands = [
+    deal_hand(testator, 0, edit rng),
+    deal_hand(testator, 1, edit rng),
+    deal_hand(testator, 2, edit rng),
+    deal_hand(testator, 3, edit rng),
+  ]
   Round { testator, hands }
 }
 
@@ -81,7 +85,7 @@ pub fn Round.open(self) -> Opening {
   Opening {
     testator: @testator,
     dolls: @dolls,
-    keepsakes: arrays.map(@hands, hand => hand.keepsake),
+    keepsakes: [@hands[0].keepsake, @hands[1].keepsake, @hands[2].keepsake, @hands[3].keepsake],
   }
 }
 
