@@ -24,11 +24,20 @@ const heirloom_count = 10
 pub type Will = [Relative; 4] where names_everyone(it)
 
 pub fn names_everyone(heirs: [Relative; 4]) -> Bool {
+  claim result == Relative.all.all(relative => heirs.has(relative))
+
   [a, b, c, d] = heirs
   a != b and a != c and a != d and b != c and b != d and c != d
 }
 
-pub fn backward(will: Will) -> Will { [will[3], will[2], will[1], will[0]] }
+pub fn backward(will: Will) -> Will {
+  claim result[..] == will.reversed()
+
+  // Reversing a will leaves nobody in the place that they had.
+  claim every place: Place { result[place] != will[place] }
+
+  [will[3], will[2], will[1], will[0]]
+}
 
 // Who stands to inherit each heirloom.
 pub type Division { heirs: [Relative; heirloom_count] }
@@ -74,8 +83,27 @@ spec fn share(heirs: [Relative], relative: Relative) -> Int {
   heirs.count(heir => heir == relative)
 }
 
+// How many heirlooms of the same gift are worth more than this one.
+spec fn Division.rank(self, heirloom: Heirloom) -> Int {
+  Heirloom.all.count(other => @heir(other) == @heir(heirloom) and other.worth > heirloom.worth)
+}
+
+// The heirlooms are listed from the most valuable down, so a rank can be counted along the list.
+proof fn rank_follows_the_list(division: Division, heirloom: Heirloom) {
+  claim division.rank(heirloom)
+      == share(division.heirs[..Int(heirloom)], division.heir(heirloom)) by {
+    cases heirloom
+  }
+}
+
 // Passes every second heirloom of one gift to another heir.
 pub fn Division.halved(self, from: Relative, to: Relative) -> Division {
+  // The gift's 2nd, 4th, ... most valuable heirlooms move, and no others.
+  claim every heirloom: Heirloom {
+    moves = @heir(heirloom) == from and @rank(heirloom) % 2 == 1
+    result.heir(heirloom) == if moves { to } else { @heir(heirloom) }
+  }
+
   // Nobody else loses or gains anything.
   claim every at in 0..heirloom_count {
     result.heirs[at] == @heirs[at] or (@heirs[at] == from and result.heirs[at] == to)
@@ -87,6 +115,12 @@ pub fn Division.halved(self, from: Relative, to: Relative) -> Division {
   var heirs = @heirs, is_second = false
   for at, heir in @heirs {
     invariant is_second == (share(@heirs[..at], from) % 2 == 1)
+    invariant heirs[at..] == @heirs[at..]
+    invariant every done in 0..at {
+      moves = @heirs[done] == from and share(@heirs[..done], from) % 2 == 1
+      heirs[done] == if moves { to } else { @heirs[done] }
+    }
+
     invariant if from != to {
       share(heirs, from) == share(@heirs, from) - share(@heirs[..at], from) / 2
     }
@@ -95,6 +129,12 @@ pub fn Division.halved(self, from: Relative, to: Relative) -> Division {
       if is_second { heirs[at] = to }
       is_second = not is_second
     }
+  }
+
+  prove every heirloom: Heirloom {
+    @rank(heirloom) == share(@heirs[..Int(heirloom)], @heir(heirloom))
+  } by {
+    rank_follows_the_list(self, heirloom)
   }
 
   Division { heirs }
