@@ -54,15 +54,47 @@ pub fn Division.heir(self, heirloom: Heirloom) -> Relative { @heirs[Int(heirloom
 
 // Returns all that a relative stands to inherit, from the most valuable down.
 pub fn Division.gift(self, relative: Relative) -> List<Heirloom> {
+  claim every heirloom: Heirloom {
+    result.count_of(heirloom) == if @heir(heirloom) == relative { 1 } else { 0 }
+  }
+
   Heirloom.all.filter(heirloom => @heir(heirloom) == relative)
 }
 
 pub fn Division.worth(self, relative: Relative) -> Int {
+  // A relative's points are for the heirlooms in their gift, and for no others.
+  claim result == @gift(relative).sum(heirloom => heirloom.worth) by {
+    filter_sum(Heirloom.all, heirloom => @heir(heirloom) == relative, heirloom => heirloom.worth)
+  }
+
   Heirloom.all.sum(heirloom => if @heir(heirloom) == relative { Int(heirloom.worth) } else { 0 })
 }
 
 pub proof fn each_heirloom_has_one_heir(division: Division, heirloom: Heirloom) {
   claim Relative.all.count(relative => division.gift(relative).has(heirloom)) == 1
+}
+
+spec fn Division.worth_among(self, relative: Relative, heirlooms: [Heirloom]) -> Int {
+  heirlooms.sum(heirloom => if @heir(heirloom) == relative { Int(heirloom.worth) } else { 0 })
+}
+
+proof fn shares_add_up(division: Division, heirlooms: [Heirloom]) {
+  claim division.worth_among(:agata, heirlooms)
+      + division.worth_among(:boris, heirlooms)
+      + division.worth_among(:clara, heirlooms)
+      + division.worth_among(:dima, heirlooms)
+    == heirlooms.sum(heirloom => heirloom.worth)
+}
+
+// No heirloom is scored twice, or left out.
+pub proof fn the_whole_estate_is_scored(division: Division) {
+  claim Relative.all.sum(relative => division.worth(relative)) == 100
+
+  shares_add_up(division, Heirloom.all)
+  prove Heirloom.all.sum(heirloom => heirloom.worth) == 100
+  prove every relative: Relative {
+    division.worth(relative) == division.worth_among(relative, Heirloom.all)
+  }
 }
 
 pub fn Division.swapped(self, one: Relative, other: Relative) -> Division {
