@@ -44,8 +44,20 @@ fn amendments(writer: Relative) -> List<Note> {
   found
 }
 
+// Only the smallest doll holds a will, a swap names two heirs, and a halving is for its writer.
+pub spec fn is_fitting(note: Note, seat: Seat, writer: Relative) -> Bool {
+  match note {
+    :will(_) => seat == 0
+    :swap(one, other) => seat > 0 and Int(one) < Int(other)
+    :halve(from, to) => seat > 0 and to == writer and from != writer
+    :reversal => seat > 0
+  }
+}
+
 // Returns every note that this writer could be dealt, or could claim, in this seat.
 pub fn pack(seat: Seat, writer: Relative) -> List<Note> {
+  claim every note in result { is_fitting(note, seat, writer) }
+
   if seat == 0 { wills } else { amendments(writer) }
 }
 

@@ -11,6 +11,10 @@ pub fn Doll.is_honest(self) -> Bool { @claimed == @note }
 
 pub type Round { testator: Relative, hands: [Hand; seat_count], dolls: List<Doll> = [] }
   claim @dolls.size <= seat_count
+  // Every card suits its seat and its holder, so no later note is a second will.
+  claim every seat: Seat {
+    every card in @hands[seat].cards { notes.is_fitting(card, seat, seated(@testator, seat)) }
+  }
   // Nobody seals a note that they weren't dealt.
   claim every seat, doll in @dolls { @hands[seat].cards.has(doll.note) }
   // A sealed note never changes, and nor does the claim about it.
@@ -20,6 +24,8 @@ pub type Round { testator: Relative, hands: [Hand; seat_count], dolls: List<Doll
   claim every method { @hands == old @hands and @testator == old @testator }
 
 fn deal_hand(testator: Relative, seat: Seat, edit rng: random.Rng) -> Hand {
+  claim every card in result.cards { notes.is_fitting(card, seat, seated(testator, seat)) }
+
   Hand {
     cards: rng.sample(notes.pack(seat, seated(testator, seat)), view.hand_size),
     keepsake: Heirloom.all[rng.below(Heirloom.all.size)],
