@@ -1,22 +1,39 @@
 // The running totals of a game.
-import ./family { Relative, seat_count, seats }
+import ./family { Relative, Seat, seat_count, seated, seats }
 import ./round { Opening }
 import ./scoring { Challenges }
 import ./wording
 
 pub type Standings { totals: [Int; seat_count] }
 
-pub fn Standings.new() -> Standings { Standings { totals: [0; seat_count] } }
+pub fn Standings.new() -> Standings {
+  claim every relative: Relative { result.total(relative) == 0 }
+
+  Standings { totals: [0; seat_count] }
+}
 
 pub fn Standings.total(self, relative: Relative) -> Int { @totals[Int(relative)] }
 
 pub fn Standings.add_round(edit self, opening: Opening, challenges: Challenges) {
+  // Each seat's points go to whoever had that seat in this round.
+  claim every seat: Seat {
+    relative = seated(opening.testator, seat)
+    scoring.points_due(opening, challenges, seat) == @total(relative) - (old self).total(relative)
+  }
+
   for seat in seats {
     @totals[Int(opening.writer(seat))] += scoring.score(opening, challenges, seat).total()
   }
 }
 
 pub fn Standings.leaders(self) -> List<Relative> {
+  // A relative wins unless another has more points.
+  claim every relative: Relative {
+    result.has(relative) == not any other: Relative { @total(other) > @total(relative) }
+  }
+
+  claim not result.is_empty()
+
   Relative.all.filter(relative => @totals.all(total => total <= @total(relative)))
 }
 
