@@ -4,9 +4,10 @@ import ./computer
 import ./family { Relative, Seat, seat_count, seats }
 import ./narration
 import ./player
-import ./round { Round }
+import ./round { Doll, Opening, Round }
 import ./scoring { Challenges }
 import ./standings { Standings }
+import ./view { View }
 
 const deck_stream = 0
 
@@ -40,16 +41,58 @@ pub fn Game.new(seed: u64, human: Relative?) -> Game {
   Game { human, seed, deck: random.stream(seed, deck_stream) }
 }
 
-fn Game.seal_dolls(self, edit round: Round) {
-  while round.next_seat() is some(seat) {
-    view = round.view(seat)
-    doll = if view.me() == @human {
-      player.choose_doll(view)
+fn Game.ask_for_doll(self, view: View) -> Doll {
+  claim if succeeds {
+    if view.me() == @human {
+      last player.choose_doll returned doll and doll == result
     } else {
-      var dice = dice_for(@seed, view.testator, seat, :doll)
-      computer.choose_doll(view, edit dice)
+      last computer.choose_doll returned doll and doll == result
     }
+  }
 
+  if view.me() == @human { return player.choose_doll(view) }
+
+  var dice = dice_for(@seed, view.testator, view.seat, :doll)
+  computer.choose_doll(view, edit dice)
+}
+
+fn Game.ask_for_challenge(self, view: View) -> Seat? {
+  claim if succeeds {
+    if view.me() == @human {
+      last player.choose_challenge returned target and target == result
+    } else {
+      last computer.choose_challenge returned target and target == result
+    }
+  }
+
+  if view.me() == @human { return player.choose_challenge(view) }
+
+  var dice = dice_for(@seed, view.testator, view.seat, :challenge)
+  computer.choose_challenge(view, edit dice)
+}
+
+// These are the dolls that the writers have chosen so far, in order.
+spec fn are_as_chosen(dolls: [Doll]) -> Bool {
+  dolls.size == Game.ask_for_doll.calls.size
+    and every seat, doll in dolls { Game.ask_for_doll.calls[seat].result == doll }
+}
+
+// These are the challenges that the relatives have made, in order.
+spec fn are_as_made(challenges: [Seat?]) -> Bool {
+  challenges.size == Game.ask_for_challenge.calls.size and every seat, target in challenges {
+    Game.ask_for_challenge.calls[seat].result == some(target)
+  }
+}
+
+fn Game.seal_dolls(self, edit round: Round) {
+  proved require round.sealed().is_empty()
+  claim if succeeds { are_as_chosen(round.sealed()) }
+
+  while round.next_seat() is some(seat) {
+    invariant are_as_chosen(round.sealed())
+
+    view = round.view(seat)
+    doll = @ask_for_doll(view)
     round.seal(doll)  // allow(slow-guard): every move is checked, against 24 cards at most
     Console.print(narration.sealing(view.me(), seat, doll.claimed))
   }
@@ -57,21 +100,45 @@ fn Game.seal_dolls(self, edit round: Round) {
 
 // Nobody hears a challenge until everyone has decided.
 fn Game.gather_challenges(self, round: Round) -> Challenges {
-  var challenges: Challenges = [none; seat_count]
-  for seat in seats {
-    view = round.view(seat)
-    challenges[seat] = if view.me() == @human {
-      player.choose_challenge(view)
-    } else {
-      var dice = dice_for(@seed, view.testator, seat, :challenge)
-      computer.choose_challenge(view, edit dice)
-    }
-  }
+  claim if succeeds { are_as_made(result) }
 
+  var challenges: Challenges = [none; seat_count]
+  for seat in seats { challenges[seat] = @ask_for_challenge(round.view(seat)) }
   challenges
 }
 
+// This is the round that was dealt, with just what each relative chose in it.
+spec fn is_as_played(opening: Opening, challenges: Challenges) -> Bool {
+  are_as_chosen(opening.dolls)
+    and are_as_made(challenges)
+    and last Round.deal returned dealt
+    and opening.testator == dealt.testator
+    and every seat: Seat { opening.keepsakes[seat] == dealt.hand(seat).keepsake }
+}
+
 fn Game.play_round(edit self, testator: Relative) {
+  // A round is dealt once, and each seat is asked in turn, so nobody gets to choose again.
+  claim before Round.deal(first, _) { first == testator and not Round.deal called }
+  claim before Game.ask_for_doll(_, view) { view.seat == Game.ask_for_doll.calls.size }
+  claim before Game.ask_for_challenge(_, view) { view.seat == Game.ask_for_challenge.calls.size }
+
+  // The family hears the claim that the writer made, and not the note.
+  claim before narration.sealing(writer, seat, claimed) {
+    last Game.ask_for_doll(_, shown) returned doll
+      and writer == shown.me()
+      and seat == shown.seat
+      and claimed == doll.claimed
+  }
+
+  // What's announced, read out and scored is what each relative chose.
+  claim before narration.challenging(first, challenges) {
+    first == testator and are_as_made(challenges)
+  }
+
+  claim before narration.reading_out(opening, challenges) { is_as_played(opening, challenges) }
+  claim before Standings.add_round(_, opening, challenges) { is_as_played(opening, challenges) }
+  claim before Standings.scoreboard(_, opening, challenges) { is_as_played(opening, challenges) }
+
   var round = Round.deal(testator, edit @deck)
   @seal_dolls(edit round)
   challenges = @gather_challenges(round)

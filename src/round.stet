@@ -9,7 +9,11 @@ pub data Doll { note: Note, claimed: Note }
 
 pub fn Doll.is_honest(self) -> Bool { @claimed == @note }
 
-pub type Round { testator: Relative, hands: [Hand; seat_count], dolls: List<Doll> = [] }
+pub type Round {
+  pub readonly testator: Relative,
+  hands: [Hand; seat_count],
+  dolls: List<Doll> = [],
+}
   claim @dolls.size <= seat_count
   // Every card suits its seat and its holder, so no later note is a second will.
   claim every seat: Seat {
@@ -22,6 +26,10 @@ pub type Round { testator: Relative, hands: [Hand; seat_count], dolls: List<Doll
     (old @dolls).size <= @dolls.size and @dolls[..(old @dolls).size] == old @dolls
   }
   claim every method { @hands == old @hands and @testator == old @testator }
+
+// Claims about a game can look at a round's secrets, though its code can't.
+pub spec fn Round.sealed(self) -> [Doll] { @dolls }
+pub spec fn Round.hand(self, seat: Seat) -> Hand { @hands[seat] }
 
 fn deal_hand(testator: Relative, seat: Seat, edit rng: random.Rng) -> Hand {
   claim every card in result.cards { notes.is_fitting(card, seat, seated(testator, seat)) }
