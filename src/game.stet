@@ -3,6 +3,7 @@ import random { Rng }
 import ./computer
 import ./family { Relative, Seat, seat_count, seats }
 import ./narration
+import ./notes { Note }
 import ./player
 import ./round { Doll, Opening, Round }
 import ./scoring { Challenges }
@@ -41,7 +42,14 @@ pub fn Game.new(seed: u64, human: Relative?) -> Game {
   Game { human, seed, deck: random.stream(seed, deck_stream) }
 }
 
+fn announce(text: Str) { Console.print(text) }
+
 fn Game.ask_for_doll(self, view: View) -> Doll {
+  claim before player.choose_doll(shown) { shown == view and view.me() == @human }
+  claim before computer.choose_doll(shown, dice) {
+    shown == view and identical(dice, dice_for(@seed, view.testator, view.seat, :doll))
+  }
+
   claim if succeeds {
     if view.me() == @human {
       last player.choose_doll returned doll and doll == result
@@ -57,6 +65,11 @@ fn Game.ask_for_doll(self, view: View) -> Doll {
 }
 
 fn Game.ask_for_challenge(self, view: View) -> Seat? {
+  claim before player.choose_challenge(shown) { shown == view and view.me() == @human }
+  claim before computer.choose_challenge(shown, dice) {
+    shown == view and identical(dice, dice_for(@seed, view.testator, view.seat, :challenge))
+  }
+
   claim if succeeds {
     if view.me() == @human {
       last player.choose_challenge returned target and target == result
@@ -94,7 +107,7 @@ fn Game.seal_dolls(self, edit round: Round) {
     view = round.view(seat)
     doll = @ask_for_doll(view)
     round.seal(doll)  // allow(slow-guard): every move is checked, against 24 cards at most
-    Console.print(narration.sealing(view.me(), seat, doll.claimed))
+    announce(narration.sealing(view.me(), seat, doll.claimed))
   }
 }
 
@@ -105,6 +118,21 @@ fn Game.gather_challenges(self, round: Round) -> Challenges {
   var challenges: Challenges = [none; seat_count]
   for seat in seats { challenges[seat] = @ask_for_challenge(round.view(seat)) }
   challenges
+}
+
+// The note that a seat's writer chose, if they have yet.
+spec fn chosen_note(seat: Int) -> Note? { Game.ask_for_doll.calls.get(seat)?.result?.note }
+
+// This has a seat's own cards and note, the previous note and the claims so far, and nothing else.
+spec fn is_fair(shown: View) -> Bool {
+  View { testator, seat, hand, seen, own_note, claims } = shown
+  last Round.deal returned dealt
+    and testator == dealt.testator
+    and hand == dealt.hand(seat)
+    and seen == chosen_note(seat - 1)
+    and own_note == chosen_note(seat)
+    and claims.size == Game.ask_for_doll.calls.size
+    and every at, claimed in claims { Game.ask_for_doll.calls[at].result?.claimed == claimed }
 }
 
 // This is the round that was dealt, with just what each relative chose in it.
@@ -121,6 +149,11 @@ fn Game.play_round(edit self, testator: Relative) {
   claim before Round.deal(first, _) { first == testator and not Round.deal called }
   claim before Game.ask_for_doll(_, view) { view.seat == Game.ask_for_doll.calls.size }
   claim before Game.ask_for_challenge(_, view) { view.seat == Game.ask_for_challenge.calls.size }
+
+  // Nobody peeks, and the dolls stay shut until everyone has made both of their choices.
+  claim before Game.ask_for_doll(_, shown) { is_fair(shown) }
+  claim before Game.ask_for_challenge(_, shown) { is_fair(shown) }
+  claim before Round.open(_) { Game.ask_for_challenge.calls.size == seat_count }
 
   // The family hears the claim that the writer made, and not the note.
   claim before narration.sealing(writer, seat, claimed) {
@@ -139,23 +172,38 @@ fn Game.play_round(edit self, testator: Relative) {
   claim before Standings.add_round(_, opening, challenges) { is_as_played(opening, challenges) }
   claim before Standings.scoreboard(_, opening, challenges) { is_as_played(opening, challenges) }
 
+  // Nothing else is printed, apart from the player's own questions.
+  claim before announce(text) {
+    narration.sealing returned text
+      or narration.challenging returned text
+      or narration.reading_out returned text
+      or Standings.scoreboard returned text
+  }
+
+  claim never uses Stdout except [announce, player.choose_doll, player.choose_challenge]
+
   var round = Round.deal(testator, edit @deck)
   @seal_dolls(edit round)
   challenges = @gather_challenges(round)
-  Console.print(narration.challenging(testator, challenges))
+  announce(narration.challenging(testator, challenges))
 
   opening = round.open()
   @standings.add_round(opening, challenges)
-  Console.print(narration.reading_out(opening, challenges))
-  Console.print(@standings.scoreboard(opening, challenges))
+  announce(narration.reading_out(opening, challenges))
+  announce(@standings.scoreboard(opening, challenges))
 }
 
 pub fn Game.play(edit self) {
+  // There's no other way to get at the cards, or to ask the player for a choice.
+  claim never uses Round.deal except [Game.play_round]
+  claim never uses player.choose_doll except [Game.ask_for_doll]
+  claim never uses player.choose_challenge except [Game.ask_for_challenge]
+
   for index, testator in Relative.all {
     if index > 0 and @human is not none { player.wait_to_rotate() }
-    Console.print(narration.round_begins(index + 1, testator))
+    announce(narration.round_begins(index + 1, testator))
     @play_round(testator)
   }
 
-  Console.print(@standings.finale())
+  announce(@standings.finale())
 }

@@ -91,3 +91,63 @@ test "nobody reacts to a note that they haven't seen" with scenarios {
     }
   })
 }
+
+data Moves { note: Text, claimed: Text, challenge: Text? }
+
+// Finds the lines about a relative's moves, in what was printed of one round.
+fn moves_of(relative: Relative, printed: Str) -> Moves {
+  lines = printed.lines()
+  sealing =
+    lines.find_where(line => line.starts_with("{relative.title} seals ")) else panic("no claim")
+  note =
+    lines.first_where(line => line.contains(") {relative.title} wrote: ")) else panic("no note")
+  challenge = lines.first_where(line => line.starts_with("{relative.title} points at "))
+  Moves { note, claimed: lines[sealing + 1], challenge }
+}
+
+// The next writer sees the player's note, and may pass something on by their own note or claim. So
+// games are compared only where those two are the same.
+test "writers who can't see the first or second note seal, claim and challenge the same"
+    with scenarios {
+  set_time_limit(120s)
+  (human, witness) = each((Relative.agata, Relative.boris), (Relative.boris, Relative.clara))
+  with_game(() => {
+    var compared = 0
+    for seed in 1..=6 {
+      games = ["1", "2", "3"].map(card => {
+        run_command("--seed {seed} --as {human.name}", input: "{card}\n1\n\nquit\n").stdout
+      })
+
+      for (one, other) in [(games[0], games[1]), (games[0], games[2]), (games[1], games[2])] {
+        expect moves_of(human, one).note != moves_of(human, other).note
+        if moves_of(witness, one).note != moves_of(witness, other).note { continue }
+        if moves_of(witness, one).claimed != moves_of(witness, other).claimed { continue }
+
+        compared += 1
+        for relative in Relative.all {
+          if relative != human and relative != witness {
+            expect moves_of(relative, one) == moves_of(relative, other)
+          }
+        }
+      }
+    }
+
+    expect compared >= 3
+  })
+}
+
+test "a computer remembers nothing of an earlier round" with scenarios {
+  set_time_limit(120s)
+  with_game(() => {
+    games = [quiet_round, "2\n3\nclara\n\n"].map(first_round => {
+      run_command("--seed 7 --as agata", input: "{first_round}1\n\n\nquit\n").stdout
+    })
+
+    second_rounds =
+      games.map(printed => "{printed.cut_text("Round 2").1 else panic("no second round")}")
+    expect games[0] != games[1]
+    for relative in Relative.all {
+      expect moves_of(relative, second_rounds[0]) == moves_of(relative, second_rounds[1])
+    }
+  })
+}
