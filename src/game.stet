@@ -1,7 +1,7 @@
 // Runs a game: asks each relative in turn, and prints what the family hears.
 import random { Rng }
 import ./computer
-import ./family { Relative, Seat, seat_count, seats }
+import ./family { Relative, Seat, seat_count, seated, seats }
 import ./narration
 import ./notes { Note }
 import ./player
@@ -37,8 +37,13 @@ pub type Game {
   deck: Rng,
   standings: Standings = Standings(),
 }
+  // The player stays the same relative throughout.
+  claim every method { @human == old @human and @seed == old @seed }
 
 pub fn Game.new(seed: u64, human: Relative?) -> Game {
+  claim result.human == human
+  claim every relative: Relative { result.standings.total(relative) == 0 }
+
   Game { human, seed, deck: random.stream(seed, deck_stream) }
 }
 
@@ -172,6 +177,15 @@ fn Game.play_round(edit self, testator: Relative) {
   claim before Standings.add_round(_, opening, challenges) { is_as_played(opening, challenges) }
   claim before Standings.scoreboard(_, opening, challenges) { is_as_played(opening, challenges) }
 
+  // Each total changes by just what this round was worth to that relative.
+  claim if succeeds {
+    last narration.reading_out(opening, challenges) returned _ and every seat: Seat {
+      relative = seated(testator, seat)
+      scoring.points_due(opening, challenges, seat)
+        == @standings.total(relative) - (old @standings).total(relative)
+    }
+  }
+
   // Nothing else is printed, apart from the player's own questions.
   claim before announce(text) {
     narration.sealing returned text
@@ -193,11 +207,27 @@ fn Game.play_round(edit self, testator: Relative) {
   announce(@standings.scoreboard(opening, challenges))
 }
 
+// These are the standings that the latest round left, or else those that the game began with.
+spec fn are_latest(totals: Standings, at_first: Standings) -> Bool {
+  (last Game.play_round(played, _) returned _ and totals == played.standings)
+    or (not Game.play_round called and totals == at_first)
+}
+
 pub fn Game.play(edit self) {
   // There's no other way to get at the cards, or to ask the player for a choice.
   claim never uses Round.deal except [Game.play_round]
   claim never uses player.choose_doll except [Game.ask_for_doll]
   claim never uses player.choose_challenge except [Game.ask_for_challenge]
+
+  // Each relative writes one will, so everyone has every seat once.
+  claim before Game.play_round(_, testator) { Int(testator) == Game.play_round.calls.size }
+  claim if succeeds { Game.play_round.calls.size == Relative.all.size }
+
+  // Only a round changes the totals, and the winners are named after the last.
+  claim before Game.play_round(current, _) { are_latest(current.standings, old @standings) }
+  claim before Standings.finale(totals) {
+    Game.play_round.calls.size == Relative.all.size and are_latest(totals, old @standings)
+  }
 
   for index, testator in Relative.all {
     if index > 0 and @human is not none { player.wait_to_rotate() }
