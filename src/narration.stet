@@ -1,5 +1,5 @@
 // What the whole family hears: the claims, and then the opening.
-import ./estate { Division }
+import ./estate { Division, Heirloom }
 import ./family { Relative, Seat, seat_count, seated, seats }
 import ./notes { Note }
 import ./round { Opening }
@@ -36,19 +36,67 @@ fn reversal_effect(opening: Opening, seat: Seat) -> Text {
   "{opening.writer(target).title}'s note {if is_undone { "is undone" } else { "stands again" }}."
 }
 
-// Returns a line for each pair of relatives between whom heirlooms move.
-fn transfers(before: Division, after: Division) -> List<Text> {
-  var lines = List<Text>()
-  for to in Relative.all {
-    for from in Relative.all {
-      moved = after.gift(to).filter(heirloom => before.heir(heirloom) == from)
-      if from != to and not moved.is_empty() {
-        lines.push("{to.title} takes the {wording.heirlooms(moved)} from {from.title}.")
+data Transfer { from: Relative, to: Relative, heirlooms: List<Heirloom> }
+
+fn Transfer.line(self) -> Text {
+  "{@to.title} takes the {wording.heirlooms(@heirlooms)} from {@from.title}."
+}
+
+spec fn mentions(found: [Transfer], heirloom: Heirloom) -> Int {
+  found.count(transfer => transfer.heirlooms.has(heirloom))
+}
+
+// Each heirloom is taken from the relative who had it, by the one who has it now.
+spec fn Transfer.is_true(self, before: Division, after: Division) -> Bool {
+  every heirloom in @heirlooms {
+    @from == before.heir(heirloom) and @to == after.heir(heirloom)
+  }
+}
+
+fn moved_between(
+  before: Division,
+  after: Division,
+  from: Relative,
+  to: Relative,
+) -> List<Heirloom> {
+  claim every heirloom: Heirloom {
+    result.has(heirloom) == (before.heir(heirloom) == from and after.heir(heirloom) == to)
+  }
+
+  after.gift(to).filter(heirloom => before.heir(heirloom) == from)
+}
+
+// Returns a transfer for each pair of relatives between whom heirlooms move.
+fn transfers(before: Division, after: Division) -> List<Transfer> {
+  claim every transfer in result { transfer.is_true(before, after) }
+
+  // An heirloom is in one transfer if it changes hands, and otherwise in none.
+  claim every heirloom: Heirloom {
+    mentions(result, heirloom) == if before.heir(heirloom) == after.heir(heirloom) { 0 } else { 1 }
+  }
+
+  var found = List<Transfer>()
+  for takers_done, to in Relative.all {
+    invariant every transfer in found { transfer.is_true(before, after) }
+    invariant every heirloom: Heirloom {
+      (was, now) = (before.heir(heirloom), after.heir(heirloom))
+      mentions(found, heirloom) == if was != now and Int(now) < takers_done { 1 } else { 0 }
+    }
+
+    for losers_done, from in Relative.all {
+      invariant every transfer in found { transfer.is_true(before, after) }
+      invariant every heirloom: Heirloom {
+        (was, now) = (before.heir(heirloom), after.heir(heirloom))
+        is_done = Int(now) < takers_done or (now == to and Int(was) < losers_done)
+        mentions(found, heirloom) == if was != now and is_done { 1 } else { 0 }
       }
+
+      heirlooms = moved_between(before, after, from, to)
+      if from != to and not heirlooms.is_empty() { found.push(Transfer { from, to, heirlooms }) }
     }
   }
 
-  if lines.is_empty() { ["Nothing changes hands."] } else { lines }
+  found
 }
 
 fn effects(opening: Opening, seat: Seat) -> List<Text> {
@@ -58,7 +106,8 @@ fn effects(opening: Opening, seat: Seat) -> List<Text> {
     return heirs.map(heir => "{heir.title} is left the {wording.heirlooms(after.gift(heir))}.")
   }
 
-  var lines = transfers(opening.division_after(seat - 1), after)
+  var lines = transfers(opening.division_after(seat - 1), after).map(transfer => transfer.line())
+  if lines.is_empty() { lines.push("Nothing changes hands.") }
   if note is :reversal { lines.insert(0, reversal_effect(opening, seat)) }
   lines
 }
