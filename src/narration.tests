@@ -1,3 +1,4 @@
+import ./referee
 import ./round { Doll }
 
 const by_age = Note.will([:agata, :boris, :clara, :dima])
@@ -67,4 +68,16 @@ test "a note with no effect says so" {
 test challenging {
   :boris, [none, none, none, none] => "\nNobody challenges a claim."
   :boris, [none, none, none, 1]    => "\nAgata points at Clara. \"That's not what you wrote!\""
+}
+
+test "the printed moves lead to the printed inheritance, in all 24,000 nests of a round" {
+  set_time_limit(120s)
+  will = each(notes.pack(0, :agata))
+  for second in notes.pack(1, :boris) {
+    for third in notes.pack(2, :clara) {
+      for fourth in notes.pack(3, :dima) {
+        referee.check_opening(reading_out(honestly([will, second, third, fourth]), [none; 4]))
+      }
+    }
+  }
 }
