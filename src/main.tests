@@ -1,5 +1,6 @@
 // These tests run the real main on a simulated machine.
 import server/scenarios { becomes_true, run_command, start_command }
+import ./referee
 
 fn with_game(scene: fn()) { scenarios.run(main, autostart: false, scene) }
 
@@ -14,6 +15,21 @@ test "the seats rotate through four rounds, and every note is read out" with sce
       "===== Round 4 of 4: Dima, then Agata, then Boris, then Clara =====",
     ]
     expect played.stdout.count(" wrote: ") == 16
+  })
+}
+
+test "a referee agrees with a game's openings, scores and winners" with scenarios {
+  set_time_limit(120s)
+  seed = each(1..=20)
+  with_game(() => referee.check_game(run_command("--watch --seed {seed}").stdout))
+}
+
+// If the computers' play changes, this needs another seed that ends in a tie.
+test "a referee agrees with a game that's tied" with scenarios {
+  with_game(() => {
+    printed = run_command("--watch --seed 140").stdout
+    expect printed.contains(" share the win")
+    referee.check_game(printed)
   })
 }
 
@@ -34,6 +50,7 @@ test "any relative can play a whole game, honestly or not" with scenarios {
     expect played.stdout.count("    {relative.title} {verdict}") == 4
     expect played.stdout.ends_with(" points.\n")
     expect played.stdout.lines().all(line => line.size <= 80)
+    referee.check_game(played.stdout)
   })
 }
 

@@ -1,6 +1,8 @@
 // Checks what a game printed, as a relative might with pencil and paper. It's written from the
 // rules, and imports none of the game's code, so that it shares none of its mistakes.
 
+const family: List<Text> = ["Agata", "Boris", "Clara", "Dima"]
+
 const prices: Map<Text, Int> = Map.of_pairs([
   ("dacha", 20),
   ("piano", 16),
@@ -24,7 +26,7 @@ const gifts: List<Text> = [
 // The name of each heirloom's heir.
 type Heirs = Map<Text, Text>
 
-data Written { writer: Text, note: List<Text> }
+data Written { writer: Text, note: List<Text>, verdict: Text }
 
 fn words(line: Str) -> List<Text> {
   bare = line.words().map(word => "{word.trim_chars(ascii_set(`.,:!"`)).trim_suffix("'s")}")
@@ -53,7 +55,7 @@ fn willed(names: [Text]) -> Heirs {
 }
 
 fn divide(nest: [Written]) -> Heirs {
-  Written { writer, note } = nest[nest.size - 1]
+  Written { writer, note, .. } = nest[nest.size - 1]
   inner = nest[..nest.size - 1]
   match note {
     ["will", "gifts", ..] => willed(note[2..])
@@ -96,21 +98,94 @@ fn follow(edit heirs: Heirs, lines: [Str]) {
 }
 
 // Checks that the moves below each note do what it says, and that they lead to the inheritance.
-pub fn check_opening(printed: Str) {
+fn checked_nest(printed: Str) -> List<Written> {
   (reading, rest) = split(split(printed, "smallest outward.\n\n").1, "\n\nThe inheritance:\n")
   var nest = List<Written>(), heirs = Heirs()
   for paragraph in reading.split_text("\n\n") {
     lines = paragraph.lines()
     heading = words(lines[0])
-    nest.push(Written { writer: heading[1], note: heading[3..] })
+    nest.push(Written { writer: heading[1], note: heading[3..], verdict: lines[lines.size - 1] })
     follow(edit heirs, lines[1..])
     expect heirs == divide(nest)
   }
 
   expect nest.size == 4
-  for at, name in ["Agata", "Boris", "Clara", "Dima"] {
+  for at, name in family {
     row = words(rest.lines()[at])
     expect row[0] == name and row[1] == "{wealth(heirs, name)}"
     expect row[2..] == owned(heirs, name)
   }
+
+  nest
+}
+
+pub fn check_opening(printed: Str) { _ = checked_nest(printed) }
+
+// Says whether a writer's claim, as it was printed when they made it, differs from their note.
+fn has_lied(written: Written, printed: Str) -> Bool {
+  claimed = split(printed, "\n{written.writer} seals the ").1.lines()[1]
+  words(split(claimed, "My note says").1) != written.note
+}
+
+// Returns who challenged a writer, in the order of the seats.
+fn accusers(writer: Str, printed: Str) -> List<Text> {
+  pointing = printed.lines().filter(line => line.contains(" points at {writer}."))
+  pointing.map(line => words(line)[0])
+}
+
+table verdict(is_lie: Bool, is_challenged: Bool) -> Str {
+  false | false => "told the truth"
+  false | true  => "told the truth, and was wrongly accused by"
+  true  | false => "LIED, and got away with it"
+  true  | true  => "LIED, and was caught by"
+}
+
+fn points(cell: Str) -> Int? {
+  if cell == "." { 0 } else { cell.to_int() }
+}
+
+// Checks a round's seats, opening, verdicts and scoreboard, and adds its points to the totals.
+fn check_round(printed: Str, writers: [Text], edit totals: Map<Text, Int>) {
+  nest = checked_nest(printed)
+  expect nest.map(written => written.writer) == writers
+
+  var for_claim = Map.of(family, name => (name, 0))
+  var for_challenge = copy for_claim
+  for written in nest {
+    (is_lie, doubters) = (has_lied(written, printed), accusers(written.writer, printed))
+    expect words(written.verdict)
+      == words("{written.writer} {verdict(is_lie, not doubters.is_empty())}") + doubters
+    if is_lie and doubters.is_empty() { for_claim[written.writer] += 3 }
+    for doubter in doubters {
+      paid = if is_lie { 4 } else { -2 }
+      for_claim[written.writer] -= paid
+      for_challenge[doubter] += paid
+    }
+  }
+
+  heirs = divide(nest)
+  board = split(printed, " total\n").1
+  for seat, name in writers {
+    cells = board.lines()[seat].words().list()
+    expect cells[0] == name
+    for_keepsake = if heirs[cells[2]] == name { 10 } else { 0 }
+    due: List<Int> = [wealth(heirs, name), for_keepsake, for_claim[name], for_challenge[name]]
+    totals[name] += due.sum()
+    expect cells.filter_map(cell => points(cell)) == due + [due.sum(), totals[name]]
+  }
+}
+
+// Checks every round of a whole game, and who is said to have won it.
+pub fn check_game(printed: Str) {
+  rounds = printed.split_text("===== Round ").list()[1..]
+  expect rounds.size == 4
+
+  var totals = Map.of(family, name => (name, 0))
+  for at, round in rounds { check_round(round, family[at..] + family[..at], edit totals) }
+
+  best = totals.values().sorted()[3]
+  winners = family.filter(name => totals[name] == best)
+  verb = if winners.size == 1 { "wins" } else { "share the win" }
+  expect words(printed.trim().cut_last('\n').1 else "")
+    == winners + words("{verb}, with {best} points.")
 }
