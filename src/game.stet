@@ -133,6 +133,7 @@ spec fn is_fair(shown: View) -> Bool {
   View { testator, seat, hand, seen, own_note, claims } = shown
   last Round.deal returned dealt
     and testator == dealt.testator
+    and shown.me() == seated(testator, seat)
     and hand == dealt.hand(seat)
     and seen == chosen_note(seat - 1)
     and own_note == chosen_note(seat)

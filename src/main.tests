@@ -54,6 +54,15 @@ test "any relative can play a whole game, honestly or not" with scenarios {
   })
 }
 
+test "the card that the player picks is the note that's read out" with scenarios {
+  (relative, number) = (each(Relative.all), each(1..=3))
+  with_game(() => {
+    printed = run_command("--seed 3 --as {relative.name}", input: "{number}\n1\n\nquit\n").stdout
+    note = printed.cut_text("{relative.title} wrote: ").1 else panic("no note")
+    expect printed.contains("\n    {number}. {note.cut('.').0}  ")
+  })
+}
+
 test "the player's claim and challenge are announced" with scenarios {
   with_game(() => {
     played = run_command("--seed 3 --as agata", input: "1\nwill d c b a\nclara\nquit\n")

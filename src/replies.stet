@@ -42,12 +42,21 @@ fn named_note(reply: [Text], view: View) -> Note? {
 
 // Reads which card to seal.
 pub fn card(reply: [Text], view: View) -> Note? {
+  claim if result is some(chosen) { view.hand.cards.has(chosen) }
+
+  // A card's number picks that card.
+  claim every at, held in view.hand.cards {
+    if reply is [word] and word.to_int() == at + 1 { result == held }
+  }
+
   note = try named_note(reply, view)
   if view.hand.cards.has(note) { note } else { none }
 }
 
 // Reads what to say about the card that was sealed.
 pub fn claimed(reply: [Text], view: View, sealed: Note) -> Note? {
+  claim if reply.is_empty() { result == sealed }
+
   if reply is [] | ["truth"] { return sealed }
 
   note = try named_note(reply, view)
