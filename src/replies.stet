@@ -11,7 +11,11 @@ const filler: List<Text> = ["and", "gift", "gifts", "note", "the", "to", "with",
 // Returns the words of a line that matter, in lower case.
 pub fn words(line: Str) -> List<Text> {
   plain = line.lower_ascii().replace(",", " ").replace("'s", " ")
-  plain.words().map(word => "{word.trim_suffix(".")}").filter(word => not filler.has(word))
+  typed = plain.words().map(word => "{word.trim_suffix(".")}")
+  kept = typed.filter(word => not filler.has(word))
+
+  // Filler alone mustn't pass for Enter, which tells the truth or gives up a challenge.
+  if kept.is_empty() { typed } else { kept }
 }
 
 // Any beginning of a name will do.

@@ -35,6 +35,7 @@ test typed_claim {
   "swap b b"     => none
   "swap . b"     => none
   "will a b c d" => none
+  "the gift"     => none
 }
 
 test typed_challenge {
@@ -45,6 +46,7 @@ test typed_challenge {
   "dima"  => none
   "agata" => none
   "b c"   => none
+  "and"   => none
 }
 
 test "every note can be typed as the game prints it" (seat: Seat, writer: Relative) {
