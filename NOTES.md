@@ -6,6 +6,7 @@
 - **Who gets the other half of a gift?** The note's writer. An heirloom can't be cut, so every second one moves, counting from the most valuable.
 - **Why would anyone tell the truth, or lie?** The spec puts nothing at stake on a claim, and the last two claims can't mislead any writer. So relatives may challenge a claim before the opening, for points.
 - **May a computer remember earlier rounds?** The spec's list of what a relative may use is read strictly, so it knows neither the scores nor who has lied before.
+- **Should the seed be kept back until the game ends?** It's printed first, so that a game that's cut short can be dealt again. A player who runs a second copy with it can learn the hidden notes, which is left to their honor.
 
 ## Rules that must always hold
 1. Notes take effect in one fixed order, from the smallest doll outward.
@@ -15,6 +16,8 @@
 5. Nobody seals a note that they weren't dealt.
 6. An honest claim never costs its writer a point.
 7. Everyone sits in every seat once in a game.
+8. A challenge pays one relative just what it costs the other.
+9. Points stay with the relative who earned them as the seats rotate, and the winners have the most.
 
 ## Other rules that a player would notice
 - A hand is three different cards from the writer's own pack, so two relatives can hold the same card. The first writer's pack has the 24 orders of the heirs. The others have six swaps, three halvings and a reversal.

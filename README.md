@@ -31,21 +31,57 @@ gained by each note. Boris is the readiest to lie, and Clara the least.
 
 ## What's proved
 
-- Notes take effect from the smallest doll outward, each on what those inside it left.
-- Every heirloom is in exactly one heir's gift, after every note.
-- A swap trades two whole gifts. Halving leaves an heir half of their heirlooms, rounded up, and
-  moves the rest to one other heir. Which ones move is only tested.
-- Nothing that a round can do changes a sealed note, or the claim that was made about it.
-- What a seat is shown doesn't depend on the other hands, or on any note but its own and the
-  previous one. The compiler also checks that a computer chooses from nothing but what it's shown
-  and its dice. That the game shows each relative their own seat is only tested.
-- A claim costs its writer points if it's a lie that's challenged, and never otherwise.
-- If each relative writes one will, everyone has every seat once. That a game does so is only tested.
+`stet prove` proves these for every deal and every choice. They hold for as long as a game runs:
+that it never stops with a panic is only tested.
 
-## What's checked or tested
+**The fixed order**
+- Notes take effect from the smallest doll outward, each on what those inside it left. Only the
+  smallest doll holds a will.
+- A swap trades two whole gifts. A halving moves a gift's 2nd, 4th, ... most valuable heirlooms to
+  its writer, and nothing else. A reversal undoes the note just within, or reads the will's heirs
+  from last to first.
 
-Every move is checked as it's made: a sealed note has to come from its writer's hand, and nobody may
-challenge a note that they wrote or saw.
+**One heir for each heirloom**
+- Every heirloom is in exactly one heir's gift, after every note. A relative's points for heirlooms
+  are the worth of that gift, and the four add up to 100.
+- The moves that are listed between two divisions are just the heirlooms that change hands, each
+  from its old heir to its new one. That the opening lists them for the right two is only tested.
 
-The deal, the amounts scored, the computers' judgment, the reading of replies and all that's
-printed are only tested.
+**A sealed note never changes**
+- Nothing that a round can do changes a sealed note, or the claim about it.
+- A round is dealt once, and each seat is asked once for its doll and once for its challenge. The
+  notes, claims and challenges that are read out and scored are those answers.
+- A card's number picks that card. Splitting a typed line into words, and the rest of turning the
+  player's replies into an answer, are only tested.
+
+**Nobody peeks**
+- For each choice, a relative is given their own hand and note, the previous note and the claims so
+  far, and nothing else of the round's secrets. The player is asked only for their own relative.
+- A computer chooses from that and its dice. Those depend only on the seed and on which choice it is,
+  and are shared with no other choice, nor with the deal.
+- The dolls stay shut until all four have decided on their challenges. Until then, a round announces
+  only the claims.
+
+**The scores**
+- A relative scores their heirlooms, 10 for their keepsake if they inherit it, and 3 for a lie that
+  nobody challenges. A liar pays each challenger 4, and a wrong challenger pays the writer 2.
+- A challenge pays one relative just what it costs the other. A claim costs its writer points if
+  it's a lie that's challenged, and never otherwise.
+- A finished game has four rounds, in which everyone has every seat once.
+- Totals start at 0, and change only by what each round was worth to that relative, whichever seat
+  they had. The winners are all of those whose final total nobody beats.
+
+## What's checked as the game runs
+
+A sealed note has to come from its writer's hand, and a claim from their pack. Nobody may challenge
+a note that they wrote or saw.
+
+## What's only tested
+
+The proofs stop where values are put into words. So src/referee.tests has a referee that shares no
+code with the game, and reads what it prints. It follows the moves to the inheritance for all 24,000
+nests of the first round's seating, and checks the seats, verdicts, scores and winners of 29 whole
+games. Other tests vary the player's note, and check that those who can't see it play the same.
+
+The size of a hand, the computers' judgment, the player's prompts and the command line are only
+tested too.
