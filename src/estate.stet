@@ -91,10 +91,6 @@ pub proof fn the_whole_estate_is_scored(division: Division) {
   claim Relative.all.sum(relative => division.worth(relative)) == 100
 
   shares_add_up(division, Heirloom.all)
-  prove Heirloom.all.sum(heirloom => heirloom.worth) == 100
-  prove every relative: Relative {
-    division.worth(relative) == division.worth_among(relative, Heirloom.all)
-  }
 }
 
 pub fn Division.swapped(self, one: Relative, other: Relative) -> Division {
@@ -120,14 +116,6 @@ spec fn Division.rank(self, heirloom: Heirloom) -> Int {
   Heirloom.all.count(other => @heir(other) == @heir(heirloom) and other.worth > heirloom.worth)
 }
 
-// The heirlooms are listed from the most valuable down, so a rank can be counted along the list.
-proof fn rank_follows_the_list(division: Division, heirloom: Heirloom) {
-  claim division.rank(heirloom)
-      == share(division.heirs[..Int(heirloom)], division.heir(heirloom)) by {
-    cases heirloom
-  }
-}
-
 // Passes every second heirloom of one gift to another heir.
 pub fn Division.halved(self, from: Relative, to: Relative) -> Division {
   // The gift's 2nd, 4th, ... most valuable heirlooms move, and no others.
@@ -147,7 +135,6 @@ pub fn Division.halved(self, from: Relative, to: Relative) -> Division {
   var heirs = @heirs, is_second = false
   for at, heir in @heirs {
     invariant is_second == (share(@heirs[..at], from) % 2 == 1)
-    invariant heirs[at..] == @heirs[at..]
     invariant every done in 0..at {
       moves = @heirs[done] == from and share(@heirs[..done], from) % 2 == 1
       heirs[done] == if moves { to } else { @heirs[done] }
@@ -163,10 +150,9 @@ pub fn Division.halved(self, from: Relative, to: Relative) -> Division {
     }
   }
 
+  // The heirlooms are listed from the most valuable down, so a rank can be counted along the list.
   prove every heirloom: Heirloom {
     @rank(heirloom) == share(@heirs[..Int(heirloom)], @heir(heirloom))
-  } by {
-    rank_follows_the_list(self, heirloom)
   }
 
   Division { heirs }

@@ -78,13 +78,8 @@ fn transfers(before: Division, after: Division) -> List<Transfer> {
   var found = List<Transfer>()
   for takers_done, to in Relative.all {
     invariant every transfer in found { transfer.is_true(before, after) }
-    invariant every heirloom: Heirloom {
-      (was, now) = (before.heir(heirloom), after.heir(heirloom))
-      mentions(found, heirloom) == if was != now and Int(now) < takers_done { 1 } else { 0 }
-    }
 
     for losers_done, from in Relative.all {
-      invariant every transfer in found { transfer.is_true(before, after) }
       invariant every heirloom: Heirloom {
         (was, now) = (before.heir(heirloom), after.heir(heirloom))
         is_done = Int(now) < takers_done or (now == to and Int(was) < losers_done)
