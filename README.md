@@ -57,8 +57,8 @@ that it never stops with a panic is only tested.
 **Nobody peeks**
 - For each choice, a relative is given their own hand and note, the previous note and the claims so
   far, and nothing else of the round's secrets. The player is asked only for their own relative.
-- A computer chooses from that and its dice. Those depend only on the seed and on which choice it is,
-  and are shared with no other choice, nor with the deal.
+- A computer chooses from that and its dice. Those depend only on the seed and on which choice it
+  is, and are shared with no other choice, nor with the deal.
 - The dolls stay shut until all four have decided on their challenges. Until then, a round announces
   only the claims.
 

@@ -28,6 +28,8 @@ pub proof fn no_dice_are_shared(a: (Relative, Seat, Choice), b: (Relative, Seat,
 }
 
 fn dice_for(seed: u64, testator: Relative, seat: Seat, choice: Choice) -> Rng {
+  claim identical(result, random.stream(seed, dice_stream(testator, seat, choice)))
+
   random.stream(seed, dice_stream(testator, seat, choice))
 }
 
@@ -41,7 +43,8 @@ pub type Game {
   claim every method { @human == old @human and @seed == old @seed }
 
 pub fn Game.new(seed: u64, human: Relative?) -> Game {
-  claim result.human == human
+  claim result.human == human and result.seed == seed
+  claim identical(result.deck, random.stream(seed, deck_stream))
   claim every relative: Relative { result.standings.total(relative) == 0 }
 
   Game { human, seed, deck: random.stream(seed, deck_stream) }
@@ -154,7 +157,9 @@ fn Game.play_round(edit self, testator: Relative) {
   // A round is dealt once, and each seat is asked in turn, so nobody gets to choose again.
   claim before Round.deal(first, _) { first == testator and not Round.deal called }
   claim before Game.ask_for_doll(_, view) { view.seat == Game.ask_for_doll.calls.size }
-  claim before Game.ask_for_challenge(_, view) { view.seat == Game.ask_for_challenge.calls.size }
+  claim before Game.ask_for_challenge(_, view) {
+    Game.ask_for_doll.calls.size == seat_count and view.seat == Game.ask_for_challenge.calls.size
+  }
 
   // Nobody peeks, and the dolls stay shut until everyone has made both of their choices.
   claim before Game.ask_for_doll(_, shown) { is_fair(shown) }
