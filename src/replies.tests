@@ -36,6 +36,8 @@ test typed_claim {
   "swap . b"     => none
   "will a b c d" => none
   "the gift"     => none
+  ","            => none
+  "'s"           => none
 }
 
 test typed_challenge {
@@ -47,6 +49,7 @@ test typed_challenge {
   "agata" => none
   "b c"   => none
   "and"   => none
+  " , "   => none
 }
 
 test "every note can be typed as the game prints it" (seat: Seat, writer: Relative) {
