@@ -10,6 +10,9 @@ const filler: List<Text> = ["and", "gift", "gifts", "note", "the", "to", "with",
 
 // Returns the words of a line that matter, in lower case.
 pub fn words(line: Str) -> List<Text> {
+  // Only a blank line passes for Enter, which tells the truth or gives up a challenge.
+  claim result.is_empty() == line.trim().is_empty()
+
   plain = line.lower_ascii().replace(",", " ").replace("'s", " ")
   typed = plain.words().map(word => "{word.trim_suffix(".")}")
   kept = typed.filter(word => not filler.has(word))
