@@ -17,8 +17,8 @@ pub fn words(line: Str) -> List<Text> {
   typed = plain.words().map(word => "{word.trim_suffix(".")}")
   kept = typed.filter(word => not filler.has(word))
 
-  // Filler alone mustn't pass for Enter, which tells the truth or gives up a challenge.
-  if kept.is_empty() { typed } else { kept }
+  // A line of just filler or punctuation is kept whole, to be refused like any unknown word.
+  if kept.is_empty() and not line.trim().is_empty() { [line] } else { kept }
 }
 
 // Any beginning of a name will do.

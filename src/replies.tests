@@ -28,6 +28,7 @@ test typed_card {
 
 test typed_claim {
   ""             => :reversal
+  " \t"          => :reversal
   "TRUTH"        => :reversal
   "2"            => :halve(:boris, :agata)
   "halve cla"    => :halve(:clara, :agata)
