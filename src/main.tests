@@ -118,6 +118,26 @@ test "nobody reacts to a note that they haven't seen" with scenarios {
   })
 }
 
+fn numbers(printed: Str) -> List<u64> {
+  printed.split_in(ascii_set(" \n().,")).filter_map(word => word.to_u64())
+}
+
+test "no number that the player is shown lets a second copy deal their game" with scenarios {
+  set_time_limit(120s)
+  with_game(() => {
+    process = start_command("--as agata")
+    expect becomes_true(1s, () => process.stdout().ends_with("from 1 to 3.\n"))
+    shown = process.stdout()
+    for number in Set.of(numbers(shown)) {
+      second_copy = run_command("--as agata --seed {number}", input: "quit\n")
+      expect not second_copy.stdout.starts_with(shown)
+    }
+
+    process.type_text("quit\n")
+    expect process.wait_for_exit(1s) == 0
+  })
+}
+
 data Moves { note: Text, claimed: Text, challenge: Text? }
 
 // Finds the lines about a relative's moves, in what was printed of one round.
