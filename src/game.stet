@@ -153,6 +153,13 @@ spec fn is_as_played(opening: Opening, challenges: Challenges) -> Bool {
     and every seat: Seat { opening.keepsakes[seat] == dealt.hand(seat).keepsake }
 }
 
+spec fn is_about_a_round(text: Str) -> Bool {
+  narration.sealing returned text
+    or narration.challenging returned text
+    or narration.reading_out returned text
+    or Standings.scoreboard returned text
+}
+
 fn Game.play_round(edit self, testator: Relative) {
   // A round is dealt once, and each seat is asked in turn, so nobody gets to choose again.
   claim before Round.deal(first, _) { first == testator and not Round.deal called }
@@ -193,13 +200,7 @@ fn Game.play_round(edit self, testator: Relative) {
   }
 
   // Nothing else is printed, apart from the player's own questions.
-  claim before announce(text) {
-    narration.sealing returned text
-      or narration.challenging returned text
-      or narration.reading_out returned text
-      or Standings.scoreboard returned text
-  }
-
+  claim before announce(text) { is_about_a_round(text) }
   claim never uses Stdout except [announce, player.choose_doll, player.choose_challenge]
 
   var round = Round.deal(testator, edit @deck)
@@ -234,6 +235,13 @@ pub fn Game.play(edit self) {
   claim before Standings.finale(totals) {
     Game.play_round.calls.size == Relative.all.size and are_latest(totals, old @standings)
   }
+
+  // Between rounds, nothing is printed but their headings, the winners and the player's question.
+  claim before announce(text) {
+    is_about_a_round(text) or narration.round_begins returned text or Standings.finale returned text
+  }
+
+  claim never uses Stdout except [announce, Game.play_round, player.wait_to_rotate]
 
   for index, testator in Relative.all {
     if index > 0 and @human is not none { player.wait_to_rotate() }

@@ -6,6 +6,8 @@ import ./game { Game }
 import ./player
 import ./prompts
 
+const title = "THE WILL IN THE DOLLS"
+
 // A seed that's picked for the player is short enough to type again.
 const fresh_seeds = 1_000_000_000
 
@@ -18,18 +20,30 @@ data Options {
 
 Options is cli.Cli { relative as "--as" }
 
+fn tell(text: Str) { Console.print(text) }
+
 fn main() -> u8 {
+  // The seed gives away every hand and note, so until the game is over only these two are added to
+  // what it prints.
+  claim before tell(text) {
+    text == title or prompts.welcome returned text or Game.play called
+  }
+
+  claim before io.report(_, _) { Game.play called }
+  claim never uses Stdout except [tell, Game.play, cli.read, cli.report]
+  claim never uses Log except [io.report, cli.report]
+
   options = cli.read<Options>("dolls") catch e { return cli.report(e) }
   seed = options.seed else u64(Random.below(fresh_seeds))
-  Console.print("THE WILL IN THE DOLLS (seed {seed})")
+  tell("{title} (seed {seed})")
 
   human: Relative? = if options.watch { none } else { options.relative }
-  if human is some(relative) { Console.print(prompts.welcome(relative)) }
+  if human is some(relative) { tell(prompts.welcome(relative)) }
 
   var game = Game(seed, human)
   game.play() catch e {
     match e {
-      player.Left(:quit) => Console.print("You leave the table, and the family argues on.")
+      player.Left(:quit) => tell("You leave the table, and the family argues on.")
       player.Left(:input_ended) => return io.report(1, "dolls: the input ended before the game did")
       io.Error(reason) => return io.report(1, "dolls: {reason}")
     }
