@@ -6,7 +6,7 @@
 - **Who gets the other half of a gift?** The note's writer. An heirloom can't be cut, so every second one moves, counting from the most valuable.
 - **Why would anyone tell the truth, or lie?** The spec puts nothing at stake on a claim, and the last two claims can't mislead any writer. So relatives may challenge a claim before the opening, for points.
 - **May a computer remember earlier rounds?** The spec's list of what a relative may use is read strictly, so it knows neither the scores nor who has lied before.
-- **Should the seed be kept back until the game ends?** It's printed first, so that a game that's cut short can be dealt again. A player who runs a second copy with it can learn the hidden notes, which is left to their honor.
+- **Must the game stop a player who sets out to cheat?** One who passes `--seed`, or who writes a program to try all billion seeds, can learn the hidden notes from a second copy. That's left to their honor. The alternative is a cryptographic shuffle, with `--seed` only for `--watch`.
 
 ## Rules that must always hold
 1. Notes take effect in one fixed order, from the smallest doll outward.
@@ -27,6 +27,7 @@
 - Each relative may challenge one claim in a round, and decides without hearing the other challenges.
 - A liar pays each challenger 4, a wrong challenger pays the writer 2, and a lie that nobody challenges earns 3. A score can go below 0.
 - Relatives who tie for the most points share the win.
-- A reply that isn't understood is asked for again, and costs nothing.
+- A reply that isn't understood is asked for again, and costs nothing. Only a blank line counts as Enter.
+- A seed that the game picked is printed last: after the winners, `quit` or the end of the input. A game that's killed, as by Ctrl-C, doesn't print it.
 - `--watch` reads no input, and overrides `--as`.
-- The exit code is 0 after a whole game or `quit`, 1 if the input ends early or can't be read, and 2 for a wrong option.
+- The exit code is 0 after a whole game or `quit`, 1 if the input ends early or can't be read, 2 for a wrong option, 101 if the output can't be written, and 141 if its pipe is closed.

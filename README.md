@@ -10,6 +10,7 @@ everyone may lie about their own. Challenge a claim if you dare, and then the do
         Boris LIED, and was caught by Dima!
 
 The seats rotate, and the most points after four rounds wins. The game begins by printing its rules.
+If it picked the seed, it prints that at the end, since the seed gives away every hidden note.
 
 ## Playing
 

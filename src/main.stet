@@ -35,19 +35,22 @@ fn main() -> u8 {
 
   options = cli.read<Options>("dolls") catch e { return cli.report(e) }
   seed = options.seed else u64(Random.below(fresh_seeds))
-  tell("{title} (seed {seed})")
+  tell(title)
 
   human: Relative? = if options.watch { none } else { options.relative }
   if human is some(relative) { tell(prompts.welcome(relative)) }
 
-  var game = Game(seed, human)
+  var game = Game(seed, human), exit_code: u8 = 0
   game.play() catch e {
     match e {
       player.Left(:quit) => tell("You leave the table, and the family argues on.")
-      player.Left(:input_ended) => return io.report(1, "dolls: the input ended before the game did")
-      io.Error(reason) => return io.report(1, "dolls: {reason}")
+      player.Left(:input_ended) => {
+        exit_code = io.report(1, "dolls: the input ended before the game did")
+      }
+      io.Error(reason) => exit_code = io.report(1, "dolls: {reason}")
     }
   }
 
-  0
+  if options.seed is none { tell("To deal these cards again, use --seed {seed}") }
+  exit_code
 }

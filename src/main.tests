@@ -138,6 +138,24 @@ test "no number that the player is shown lets a second copy deal their game" wit
   })
 }
 
+test "however a game ends, its last line has the seed that deals it again" with scenarios {
+  (moves, exit_code) = each((quiet_round.repeat(4), 0), ("quit\n", 0), ("1\n", 1))
+  with_game(() => {
+    played = run_command("", input: moves)
+    (printed, seed) = played.stdout.cut_text("To deal these cards again, use --seed ")
+    expect played.exit_code == exit_code
+    expect run_command("--seed {(seed else panic("no seed")).trim()}", input: moves).stdout
+      == printed
+  })
+}
+
+test "two games without a seed are dealt from different ones" with scenarios {
+  with_game(() => {
+    first = run_command("--as agata", input: "quit\n")
+    expect run_command("--as agata", input: "quit\n").stdout != first.stdout
+  })
+}
+
 data Moves { note: Text, claimed: Text, challenge: Text? }
 
 // Finds the lines about a relative's moves, in what was printed of one round.
