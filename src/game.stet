@@ -168,6 +168,10 @@ fn Game.play_round(edit self, testator: Relative) {
     Game.ask_for_doll.calls.size == seat_count and view.seat == Game.ask_for_challenge.calls.size
   }
 
+  // The cards come from the deck and from nobody's dice, and the next round goes on from there.
+  claim before Round.deal(_, deck) { identical(deck, old @deck) }
+  claim every Round.deal(_, deck) returned _ { identical(deck, @deck) }
+
   // Nobody peeks, and the dolls stay shut until everyone has made both of their choices.
   claim before Game.ask_for_doll(_, shown) { is_fair(shown) }
   claim before Game.ask_for_challenge(_, shown) { is_fair(shown) }
@@ -220,6 +224,11 @@ spec fn are_latest(totals: Standings, at_first: Standings) -> Bool {
     or (not Game.play_round called and totals == at_first)
 }
 
+spec fn is_latest_deck(deck: Rng, at_first: Rng) -> Bool {
+  (last Game.play_round(played, _) returned _ and identical(deck, played.deck))
+    or (not Game.play_round called and identical(deck, at_first))
+}
+
 pub fn Game.play(edit self) {
   // There's no other way to get at the cards, or to ask the player for a choice.
   claim never uses Round.deal except [Game.play_round]
@@ -235,6 +244,9 @@ pub fn Game.play(edit self) {
   claim before Standings.finale(totals) {
     Game.play_round.calls.size == Relative.all.size and are_latest(totals, old @standings)
   }
+
+  // Nor does anything else touch the deck, so no round gets an earlier one's shuffle.
+  claim before Game.play_round(current, _) { is_latest_deck(current.deck, old @deck) }
 
   // Between rounds, nothing is printed but their headings, the winners and the player's question.
   claim before announce(text) {

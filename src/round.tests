@@ -13,6 +13,22 @@ test "a hand is three different cards from the writer's pack" (
   expect notes.pack(seat, seated(testator, seat)).count(card => cards.has(card)) == 3
 }
 
+// By chance, two hands have the same keepsake in 1 deal of 10, and the same first card in fewer.
+test "one hand doesn't give away another, in its round or the next" {
+  var rng = random.new(1)
+  games = List.filled_by(1000, _ => {
+    rounds = [Round.deal(:agata, edit rng), Round.deal(:boris, edit rng)]
+    rounds.flat_map(round => family.seats.map(seat => round.view(seat).hand))
+  })
+
+  for one in 0..8 {
+    for other in 0..one {
+      expect 50 < games.count(hands => hands[one].keepsake == hands[other].keepsake) < 150
+      expect games.count(hands => hands[one].cards[0] == hands[other].cards[0]) < 150
+    }
+  }
+}
+
 test "each writer sees the previous note itself, and the opening shows them all" (seed: Int) {
   var round = dealt(seed, :clara), sealed = List<Doll>()
   while round.next_seat() is some(seat) {
