@@ -1,6 +1,8 @@
 // These tests run the real main on a simulated machine.
 import server/scenarios { becomes_true, run_command, start_command }
+import ./notes { Note }
 import ./referee
+import ./wording
 
 fn with_game(scene: fn()) { scenarios.run(main, autostart: false, scene) }
 
@@ -51,6 +53,34 @@ test "any relative can play a whole game, honestly or not" with scenarios {
     expect played.stdout.ends_with(" points.\n")
     expect played.stdout.lines().all(line => line.size <= 80)
     referee.check_game(played.stdout)
+  })
+}
+
+type Reply = enter | number(u8) | name(Relative) | note(Note) | noise(Text)
+type Replies = List<Reply> where it.size <= 40
+
+fn typed(reply: Reply) -> Text {
+  match reply {
+    :enter => ""
+    :number(number) => "{number % 5}"
+    :name(relative) => relative.name
+    :note(note) => wording.order(note)
+    :noise(text) => text
+  }
+}
+
+test "whatever the player types, the game is played out by the rules unless they quit" (
+  seed: u64,
+  relative: Relative,
+  replies: Replies,
+) with scenarios {
+  set_time_limit(120s)
+  input = replies.map(reply => "{typed(reply)}\n").join("") + quiet_round.repeat(4)
+  with_game(() => {
+    played = run_command("--seed {seed} --as {relative.name}", input: input)
+    expect played.exit_code == 0 and played.stderr == ""
+    has_quit = input.lower_ascii().has('q') and played.stdout.ends_with("the family argues on.\n")
+    if not has_quit { referee.check_game(played.stdout) }
   })
 }
 

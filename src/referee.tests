@@ -97,6 +97,14 @@ fn follow(edit heirs: Heirs, lines: [Str]) {
   expect lines.has("    Nothing changes hands.") == (heirs == before)
 }
 
+fn check_gifts(lines: [Str], heirs: Heirs) {
+  for at, name in family {
+    row = words(lines[at])
+    expect row[0] == name and row[1] == "{wealth(heirs, name)}"
+    expect row[2..] == owned(heirs, name)
+  }
+}
+
 // Checks that the moves below each note do what it says, and that they lead to the inheritance.
 fn checked_nest(printed: Str) -> List<Written> {
   (reading, rest) = split(split(printed, "smallest outward.\n\n").1, "\n\nThe inheritance:\n")
@@ -110,21 +118,50 @@ fn checked_nest(printed: Str) -> List<Written> {
   }
 
   expect nest.size == 4
-  for at, name in family {
-    row = words(rest.lines()[at])
-    expect row[0] == name and row[1] == "{wealth(heirs, name)}"
-    expect row[2..] == owned(heirs, name)
-  }
-
+  check_gifts(rest.lines(), heirs)
   nest
 }
 
 pub fn check_opening(printed: Str) { _ = checked_nest(printed) }
 
-// Says whether a writer's claim, as it was printed when they made it, differs from their note.
+// Returns a writer's claim, as it was printed when they made it.
+fn claim_of(writer: Str, printed: Str) -> List<Text> {
+  claimed = split(printed, "\n{writer} seals the ").1.lines()[1]
+  words(split(claimed, "My note says").1)
+}
+
 fn has_lied(written: Written, printed: Str) -> Bool {
-  claimed = split(printed, "\n{written.writer} seals the ").1.lines()[1]
-  words(split(claimed, "My note says").1) != written.note
+  claim_of(written.writer, printed) != written.note
+}
+
+// Checks what the player was told on their turn: the previous note as it was later read out, and
+// the gifts that follow from that note and the claims about the earlier ones.
+fn check_turn(turn: Str, nest: [Written], printed: Str) {
+  lines = turn.lines()
+  player = words(lines[0])[0]
+  seat = nest.find_where(written => written.writer == player) else panic("no such player")
+  var believed =
+    nest[..seat].map(written => Written { ..written, note: claim_of(written.writer, printed) })
+  if nest.get(seat - 1) is some(seen) {
+    expect words(lines[1])
+      == if has_lied(seen, printed) {
+        words("{seen.writer} lied! The note says") + seen.note
+      } else {
+        words("{seen.writer}'s note says just what was claimed.")
+      }
+
+    believed[seat - 1] = seen
+    check_gifts(lines[3..], divide(believed))
+  }
+
+  keepsake = words(split(turn, "Your secret keepsake is").1)[0]
+  expect keepsake == words(split(printed, " total\n").1.lines()[seat])[2]
+  for line in split(turn, "your cards are:\n").1.lines()[..3] {
+    (card, outlook) = split(line, "(you'd get ")
+    heirs = divide(believed + [Written { ..nest[seat], note: words(card)[1..] }])
+    expect outlook
+      == "{wealth(heirs, player)}{if heirs[keepsake] == player { " + keepsake" } else { "" }})"
+  }
 }
 
 // Returns who challenged a writer, in the order of the seats.
@@ -148,6 +185,7 @@ fn points(cell: Str) -> Int? {
 fn check_round(printed: Str, writers: [Text], edit totals: Map<Text, Int>) {
   nest = checked_nest(printed)
   expect nest.map(written => written.writer) == writers
+  if printed.cut_text("\nYour turn, ").1 is some(turn) { check_turn(turn, nest, printed) }
 
   var for_claim = Map.of(family, name => (name, 0))
   var for_challenge = copy for_claim
