@@ -57,6 +57,9 @@ pub spec fn is_fitting(note: Note, seat: Seat, writer: Relative) -> Bool {
 // Returns every note that this writer could be dealt, or could claim, in this seat.
 pub fn pack(seat: Seat, writer: Relative) -> List<Note> {
   claim every note in result { is_fitting(note, seat, writer) }
+  claim every note: Note {
+    if is_fitting(note, seat, writer) { result.has(note) }
+  }
 
   if seat == 0 { wills } else { amendments(writer) }
 }

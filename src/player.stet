@@ -27,6 +27,18 @@ fn ask<T: Owned>(question: Str, refusal: Str, understand: fn([Text]) -> T?) -> T
 }
 
 pub fn choose_doll(view: View) -> Doll {
+  // What's sealed and what's claimed are the player's answers to those two questions.
+  claim if succeeds {
+    last replies.card(_, shown) returned card and shown == view and card == result.note
+  }
+
+  claim if succeeds {
+    last replies.claimed(_, shown, sealed) returned said
+      and shown == view
+      and sealed == result.note
+      and said == result.claimed
+  }
+
   Console.print(prompts.turn(view))
   note = ask(
     prompts.card_question(view),
@@ -42,6 +54,13 @@ pub fn choose_doll(view: View) -> Doll {
 }
 
 pub fn choose_challenge(view: View) -> Seat? {
+  claim if succeeds {
+    last replies.challenge(_, shown) returned some(answer) and shown == view and match result {
+      some(seat) => answer == :against(seat)
+      none => answer == :nobody
+    }
+  }
+
   Console.print("")
   answer = ask(
     prompts.challenge_question(view),

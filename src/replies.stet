@@ -63,6 +63,14 @@ pub fn card(reply: [Text], view: View) -> Note? {
 // Reads what to say about the card that was sealed.
 pub fn claimed(reply: [Text], view: View, sealed: Note) -> Note? {
   claim if reply.is_empty() { result == sealed }
+  claim if result is some(said) { said == sealed or view.pack(view.seat).has(said) }
+
+  // A card's number claims that card, so a bluff doesn't give away the one that was sealed.
+  claim every at, held in view.hand.cards {
+    if reply is [word] and word.to_int() == at + 1 and view.pack(view.seat).has(held) {
+      result == held
+    }
+  }
 
   if reply is [] | ["truth"] { return sealed }
 
@@ -73,6 +81,14 @@ pub fn claimed(reply: [Text], view: View, sealed: Note) -> Note? {
 pub type Challenge = nobody | against(Seat)
 
 pub fn challenge(reply: [Text], view: View) -> Challenge? {
+  claim if reply.is_empty() { result == Challenge.nobody }
+
+  // A name challenges that relative and no other, unless the player wrote or saw their note.
+  claim every seat: Seat {
+    is_named = reply is [word] and relative(word) == view.writer(seat)
+    (result == Challenge.against(seat)) == (is_named and scoring.may_challenge(view.seat, seat))
+  }
+
   if reply is [] | ["no"] | ["nobody"] { return :nobody }
 
   [word] = reply else return none
