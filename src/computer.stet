@@ -55,6 +55,7 @@ fn claim_prospects(view: View, doll: Doll) -> F64 {
 // Chooses a card to seal, and what to say about it.
 pub fn choose_doll(view: View, edit dice: Rng) -> Doll uses nothing {
   claim view.hand.cards.has(result.note)
+  claim view.pack(view.seat).has(result.claimed)
 
   pack = view.pack(view.seat)
   var dolls = List<Doll>(), urges = List<F64>()

@@ -122,6 +122,7 @@ fn Game.seal_dolls(self, edit round: Round) {
 // Nobody hears a challenge until everyone has decided.
 fn Game.gather_challenges(self, round: Round) -> Challenges {
   claim if succeeds { are_as_made(result) }
+  claim if succeeds { scoring.are_allowed(result) }
 
   var challenges: Challenges = [none; seat_count]
   for seat in seats { challenges[seat] = @ask_for_challenge(round.view(seat)) }

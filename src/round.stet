@@ -60,6 +60,7 @@ pub fn Round.may_seal(self, doll: Doll) -> Bool {
 
 pub fn Round.seal(edit self, doll: Doll) {
   require @may_seal(doll)
+  proved require @may_seal(doll)
   claim @dolls == old @dolls + [doll]
 
   @dolls.push(doll)

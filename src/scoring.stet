@@ -24,7 +24,7 @@ pub proof fn only_unseen_notes_can_be_challenged(view: View, writer: Seat) {
   claim may_challenge(view.seat, writer) == (view.known_note(writer) is none)
 }
 
-fn are_allowed(challenges: Challenges) -> Bool {
+pub fn are_allowed(challenges: Challenges) -> Bool {
   every challenger in 0..seat_count {
     if challenges[challenger] is some(writer) { may_challenge(challenger, writer) } else { true }
   }
