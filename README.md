@@ -52,8 +52,13 @@ that it never stops with a panic is only tested.
 - Nothing that a round can do changes a sealed note, or the claim about it.
 - A round is dealt once, and each seat is asked once for its doll and once for its challenge. The
   notes, claims and challenges that are read out and scored are those answers.
-- A card's number picks that card. Splitting a typed line into words, and the rest of turning the
-  player's replies into an answer, are only tested.
+
+**Moves**
+- A sealed note comes from its writer's hand, and a claim from their pack, which has all the notes
+  that suit their seat and no others. Nobody challenges a note that they wrote or saw.
+- A card's number seals or claims that card. Enter tells the truth or passes, and only a blank line
+  counts as Enter. Reading a name or a note that's spelled out, and passing each typed line on to be
+  read, are only tested.
 
 **Nobody peeks**
 - For each choice, a relative is given their own hand and note, the previous note and the claims so
@@ -62,6 +67,10 @@ that it never stops with a panic is only tested.
   is, and are shared with no other choice, nor with the deal.
 - The dolls stay shut until all four have decided on their challenges. Until then, a round announces
   only the claims.
+- Each round is dealt from where the last one left the deck. That one hand doesn't give away another
+  is only tested.
+- Until the game is over, it prints nothing but its title and welcome, the rounds, the winners and
+  the player's prompts, and nothing to standard error. That those leave out the seed is only tested.
 
 **The scores**
 - A relative scores their heirlooms, 10 for their keepsake if they inherit it, and 3 for a lie that
@@ -72,17 +81,13 @@ that it never stops with a panic is only tested.
 - Totals start at 0, and change only by what each round was worth to that relative, whichever seat
   they had. The winners are all of those whose final total nobody beats.
 
-## What's checked as the game runs
-
-A sealed note has to come from its writer's hand, and a claim from their pack. Nobody may challenge
-a note that they wrote or saw.
-
 ## What's only tested
 
-The proofs stop where values are put into words. So src/referee.tests has a referee that shares no
-code with the game, and reads what it prints. It follows the moves to the inheritance for all 24,000
-nests of the first round's seating, and checks the seats, verdicts, scores and winners of 29 whole
-games. Other tests vary the player's note, and check that those who can't see it play the same.
+The proofs stop where values are put into words, and don't say that those words get printed. So
+src/referee.tests has a referee that shares no code with the game, and reads what it prints. It
+follows the moves to the inheritance for all 24,000 nests of the first round's seating. In whole
+games, some with generated replies, it checks the seats, verdicts, scores and winners, and what the
+player is told on their turn. Other tests vary the player's note, and check that those who can't see
+it play the same.
 
-The size of a hand, the computers' judgment, the player's prompts and the command line are only
-tested too.
+The size of a hand, the computers' judgment and the command line are only tested too.
