@@ -23,8 +23,8 @@ Options is cli.Cli { relative as "--as" }
 fn tell(text: Str) { Console.print(text) }
 
 fn main() -> u8 {
-  // The seed gives away every hand and note, so until the game is over only these two are added to
-  // what it prints.
+  // The seed gives away every hand and note, so main prints only the title and the welcome until
+  // the game is over.
   claim before tell(text) {
     text == title or prompts.welcome returned text or Game.play called
   }
