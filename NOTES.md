@@ -1,12 +1,7 @@
 # Notes
 
 ## Open questions about the spec
-- **Which fixed order?** It's taken to be from the smallest doll outward, so that each note works on what the notes inside it left.
-- **What does it mean to reverse the will?** Undoing it would leave the heirlooms with no heir, so its list of heirs is read backward. Reversing any other note undoes it, even if that note is a reversal.
-- **Who gets the other half of a gift?** The note's writer. An heirloom can't be cut, so every second one moves, counting from the most valuable.
-- **Why would anyone tell the truth, or lie?** The spec puts nothing at stake on a claim, and the last two claims can't mislead any writer. So relatives may challenge a claim before the opening, for points.
-- **May a computer remember earlier rounds?** The spec's list of what a relative may use is read strictly, so it knows neither the scores nor who has lied before.
-- **Must the game stop a player who sets out to cheat?** One who passes `--seed`, or who writes a program to try all billion seeds, can learn the hidden notes from a second copy. That's left to their honor. The alternative is a cryptographic shuffle, with `--seed` only for `--watch`.
+None.
 
 ## Rules that must always hold
 1. Notes take effect in one fixed order, from the smallest doll outward.
@@ -18,8 +13,17 @@
 7. Everyone sits in every seat once in a game.
 8. A challenge pays one relative just what it costs the other.
 9. Points stay with the relative who earned them as the seats rotate, and the winners have the most.
+10. While two or more people play, a secret appears before the opening only in the private turn of someone who may know it, after their name is typed. It's wiped before anything else is announced, anyone else is asked, or the game ends.
+11. A relative's choices are their own person's answers until that person leaves, and a computer's afterward. Leaving changes nothing already sealed, claimed or scored.
+12. A reprint tells only what the whole table has already heard.
 
 ## Other rules that a player would notice
+- Each note works on what the notes inside it left.
+- Reversing the will reads its list of heirs backward. Reversing any other note undoes it, even if that note is a reversal.
+- The other half of a gift goes to the note's writer: every second heirloom, counting from the most valuable.
+- Relatives may challenge a claim before the opening, for points.
+- A computer remembers no earlier round, so it knows neither the scores nor who has lied before.
+- A determined cheat is left to their honor. One who passes `--seed`, or tries all billion seeds, can learn the hidden notes from a second copy.
 - A hand is three different cards from the writer's own pack, so two relatives can hold the same card. The first writer's pack has the 24 orders of the heirs. The others have six swaps, three halvings and a reversal.
 - Hands and keepsakes are dealt afresh each round. Two relatives can long for the same keepsake, which is worth 10 more to each.
 - Any note of the writer's pack can be claimed, even if it isn't in their hand. Nobody can halve their own gift.
@@ -29,5 +33,13 @@
 - Relatives who tie for the most points share the win.
 - A reply that isn't understood is asked for again, and costs nothing. Only a blank line counts as Enter.
 - A seed that the game picked is printed last: after the winners, `quit` or the end of the input. A game that's killed, as by Ctrl-C, doesn't print it.
-- `--watch` reads no input, and overrides `--as`.
+- `--as` takes names separated by commas, in any order, and giving it again adds more. Any beginning of a name will do, in any case, with or without spaces around it. An unknown, empty or repeated relative is a wrong option.
+- `--watch` reads no input, and overrides a valid `--as`.
+- A seed deals the same cards whoever plays.
+- While two or more people play, each has a private turn for their doll and another for their challenge, in seat order. Only that relative's name starts it. At the handover line `help`, `quit` and `leave` work too, and any other reply just gets the line again.
+- In a game that began with two or more people, a challenge's turn reminds its person of the note that they saw, if any, and the one that they sealed.
+- A private turn ends with a wipe of the screen and its scrollback. Then come the totals of the finished rounds, oldest relative first, this round's heading and the claims announced so far.
+- "Press Enter to change seats" is asked once for the whole table.
+- `quit`, the end of the input and input that can't be read end the game for everyone. During a private turn they wipe first, and reprint nothing. A game that's killed, as by Ctrl-C, doesn't wipe.
+- `leave` works only at the handover line, and neither shows a secret nor wipes. A computer makes that choice and that relative's later ones, and they can still win. Once one person remains there are no more handovers, wipes or reprints.
 - The exit code is 0 after a whole game or `quit`, 1 if the input ends early or can't be read, 2 for a wrong option, 101 if the output can't be written, and 141 if its pipe is closed.
