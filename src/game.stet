@@ -34,59 +34,59 @@ fn dice_for(seed: u64, testator: Relative, seat: Seat, choice: Choice) -> Rng {
 }
 
 pub type Game {
-  human: Relative?,  // Computers play the others.
+  people: Set<Relative>,  // Computers play the others.
   seed: u64,
   deck: Rng,
   standings: Standings = Standings(),
 }
-  // The player stays the same relative throughout.
-  claim every method { @human == old @human and @seed == old @seed }
+  // The same people play throughout.
+  claim every method { @people == old @people and @seed == old @seed }
 
-pub fn Game.new(seed: u64, human: Relative?) -> Game {
-  claim result.human == human and result.seed == seed
+pub fn Game.new(seed: u64, people: Set<Relative>) -> Game {
+  claim result.people == people and result.seed == seed
   claim identical(result.deck, random.stream(seed, deck_stream))
   claim every relative: Relative { result.standings.total(relative) == 0 }
 
-  Game { human, seed, deck: random.stream(seed, deck_stream) }
+  Game { people, seed, deck: random.stream(seed, deck_stream) }
 }
 
 fn announce(text: Str) { Console.print(text) }
 
 fn Game.ask_for_doll(self, view: View) -> Doll {
-  claim before player.choose_doll(shown) { shown == view and view.me() == @human }
+  claim before player.choose_doll(shown) { shown == view and @people.has(view.me()) }
   claim before computer.choose_doll(shown, dice) {
     shown == view and identical(dice, dice_for(@seed, view.testator, view.seat, :doll))
   }
 
   claim if succeeds {
-    if view.me() == @human {
+    if @people.has(view.me()) {
       last player.choose_doll returned doll and doll == result
     } else {
       last computer.choose_doll returned doll and doll == result
     }
   }
 
-  if view.me() == @human { return player.choose_doll(view) }
+  if @people.has(view.me()) { return player.choose_doll(view) }
 
   var dice = dice_for(@seed, view.testator, view.seat, :doll)
   computer.choose_doll(view, edit dice)
 }
 
 fn Game.ask_for_challenge(self, view: View) -> Seat? {
-  claim before player.choose_challenge(shown) { shown == view and view.me() == @human }
+  claim before player.choose_challenge(shown) { shown == view and @people.has(view.me()) }
   claim before computer.choose_challenge(shown, dice) {
     shown == view and identical(dice, dice_for(@seed, view.testator, view.seat, :challenge))
   }
 
   claim if succeeds {
-    if view.me() == @human {
+    if @people.has(view.me()) {
       last player.choose_challenge returned target and target == result
     } else {
       last computer.choose_challenge returned target and target == result
     }
   }
 
-  if view.me() == @human { return player.choose_challenge(view) }
+  if @people.has(view.me()) { return player.choose_challenge(view) }
 
   var dice = dice_for(@seed, view.testator, view.seat, :challenge)
   computer.choose_challenge(view, edit dice)
@@ -257,7 +257,7 @@ pub fn Game.play(edit self) {
   claim never uses Stdout except [announce, Game.play_round, player.wait_to_rotate]
 
   for index, testator in Relative.all {
-    if index > 0 and @human is not none { player.wait_to_rotate() }
+    if index > 0 and not @people.is_empty() { player.wait_to_rotate() }
     announce(narration.round_begins(index + 1, testator))
     @play_round(testator)
   }

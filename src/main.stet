@@ -5,6 +5,7 @@ import ./family { Relative }
 import ./game { Game }
 import ./player
 import ./prompts
+import ./roster
 
 const title = "THE WILL IN THE DOLLS"
 
@@ -13,12 +14,12 @@ const fresh_seeds = 1_000_000_000
 
 // The Will in the Dolls: four generations nest secret notes around an inheritance.
 data Options {
-  relative: Relative = :dima,  // the relative whom you play
-  watch: Bool,                 // let computers play all four
-  seed: u64?,                  // deal the cards of an earlier game again
+  names: List<Text>,  // who plays, separated by commas (dima by default)
+  watch: Bool,        // let computers play all four
+  seed: u64?,         // deal the cards of an earlier game again
 }
 
-Options is cli.Cli { relative as "--as" }
+Options is cli.Cli { names as "--as NAMES" }
 
 fn tell(text: Str) { Console.print(text) }
 
@@ -34,13 +35,17 @@ fn main() -> u8 {
   claim never uses Log except [io.report, cli.report]
 
   options = cli.read<Options>("dolls") catch e { return cli.report(e) }
+  named = roster.read(options.names) catch problem {
+    return cli.report(cli.invalid("dolls", problem.message))
+  }
+
   seed = options.seed else u64(Random.below(fresh_seeds))
   tell(title)
 
-  human: Relative? = if options.watch { none } else { options.relative }
-  if human is some(relative) { tell(prompts.welcome(relative)) }
+  people = if options.watch { Set<Relative>() } else { named }
+  if not people.is_empty() { tell(prompts.welcome(people)) }
 
-  var game = Game(seed, human), exit_code: u8 = 0
+  var game = Game(seed, people), exit_code: u8 = 0
   game.play() catch e {
     match e {
       player.Left(:quit) => tell("You leave the table, and the family argues on.")

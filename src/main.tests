@@ -40,6 +40,27 @@ test "a wrong option is refused" with scenarios {
   with_game(() => { expect run_command(arguments).exit_code == 2 })
 }
 
+test "a wrong --as is named and refused, even with --watch" with scenarios {
+  arguments = each("--as agata,boris --as A", "--watch --as agata,", "--as ''", "--watch --as igor")
+  with_game(() => {
+    refused = run_command(arguments)
+    expect refused.exit_code == 2 and refused.stdout == "" and refused.stderr.contains("--as")
+  })
+}
+
+test "--watch overrides a valid --as" with scenarios {
+  with_game(() => {
+    expect run_command("--watch --as a,b --seed 1") == run_command("--watch --seed 1")
+  })
+}
+
+test "those who share the terminal are welcomed, oldest first" with scenarios {
+  with_game(() => {
+    printed = run_command("--as 'D, b' --as Agata", input: "quit\n").stdout
+    expect printed.contains("to leave.\n\nAgata, Boris and Dima share this terminal.\n\n=====")
+  })
+}
+
 // Seals the first card, tells the truth, challenges nobody and changes seats.
 const quiet_round = "1\n\n\n\n"
 

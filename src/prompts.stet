@@ -40,10 +40,19 @@ pub fn rules() -> Text {
     """
 }
 
-pub fn welcome(player: Relative) -> Text {
+fn introduction(player: Relative) -> Text {
   others = Relative.all.filter(relative => relative != player)
   company = wording.listed(others.map(other => "{other.title} the {other.generation}"))
-  greeting = "You are {player.title} the {player.generation}. At the table are {company}."
+  "You are {player.title} the {player.generation}. At the table are {company}."
+}
+
+pub fn welcome(people: Set<Relative>) -> Text {
+  by_age = Relative.all.filter(relative => people.has(relative))
+  greeting = match by_age {
+    [player] => introduction(player)
+    else => "{wording.names(by_age)} share this terminal."
+  }
+
   "{rules()}\n\n{wording.wrapped(greeting)}"
 }
 

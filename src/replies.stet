@@ -22,7 +22,7 @@ pub fn words(line: Str) -> List<Text> {
 }
 
 // Any beginning of a name will do.
-fn relative(word: Str) -> Relative? {
+pub fn relative(word: Str) -> Relative? {
   Relative.all.first_where(named => not word.is_empty() and named.name.starts_with(word))
 }
 
