@@ -35,6 +35,7 @@ fn dice_for(seed: u64, testator: Relative, seat: Seat, choice: Choice) -> Rng {
 
 pub type Game {
   people: Set<Relative>,  // Computers play the others.
+  began_shared: Bool,
   seed: u64,
   deck: Rng,
   standings: Standings = Standings(),
@@ -47,7 +48,7 @@ pub fn Game.new(seed: u64, people: Set<Relative>) -> Game {
   claim identical(result.deck, random.stream(seed, deck_stream))
   claim every relative: Relative { result.standings.total(relative) == 0 }
 
-  Game { people, seed, deck: random.stream(seed, deck_stream) }
+  Game { people, began_shared: people.size > 1, seed, deck: random.stream(seed, deck_stream) }
 }
 
 fn announce(text: Str) { Console.print(text) }
@@ -73,7 +74,7 @@ fn Game.ask_for_doll(self, view: View) -> Doll {
 }
 
 fn Game.ask_for_challenge(self, view: View) -> Seat? {
-  claim before player.choose_challenge(shown) { shown == view and @people.has(view.me()) }
+  claim before player.choose_challenge(shown, _) { shown == view and @people.has(view.me()) }
   claim before computer.choose_challenge(shown, dice) {
     shown == view and identical(dice, dice_for(@seed, view.testator, view.seat, :challenge))
   }
@@ -86,7 +87,7 @@ fn Game.ask_for_challenge(self, view: View) -> Seat? {
     }
   }
 
-  if @people.has(view.me()) { return player.choose_challenge(view) }
+  if @people.has(view.me()) { return player.choose_challenge(view, @began_shared) }
 
   var dice = dice_for(@seed, view.testator, view.seat, :challenge)
   computer.choose_challenge(view, edit dice)

@@ -266,3 +266,12 @@ test "a computer remembers nothing of an earlier round" with scenarios {
     }
   })
 }
+
+test "a game for one has nothing that's meant for sharing" with scenarios {
+  with_game(() => {
+    printed = run_command("--as Cl --seed 5", input: quiet_round.repeat(4)).stdout
+    for text in ["look away", "You saw", "You sealed", "\u{1b}", "Totals: "] {
+      expect not printed.contains(text)
+    }
+  })
+}

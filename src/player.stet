@@ -53,7 +53,7 @@ pub fn choose_doll(view: View) -> Doll {
   Doll { note, claimed }
 }
 
-pub fn choose_challenge(view: View) -> Seat? {
+pub fn choose_challenge(view: View, with_reminder: Bool) -> Seat? {
   claim if succeeds {
     last replies.challenge(_, shown) returned some(answer) and shown == view and match result {
       some(seat) => answer == :against(seat)
@@ -62,6 +62,7 @@ pub fn choose_challenge(view: View) -> Seat? {
   }
 
   Console.print("")
+  if with_reminder { Console.print(prompts.reminder(view)) }
   answer = ask(
     prompts.challenge_question(view),
     "Name one relative whose note you haven't seen.",

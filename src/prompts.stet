@@ -118,6 +118,14 @@ pub fn claim_question(view: View) -> Text {
     """
 }
 
+// Says again which note a relative saw, if any, and which they sealed.
+pub fn reminder(view: View) -> Text {
+  own_note = view.own_note else panic("every doll is sealed before the challenges")
+  sealed = "You sealed: {wording.order(own_note)}."
+  seen = view.seen else return sealed
+  "You saw {view.writer(view.seat - 1).title}'s note: {wording.order(seen)}.\n{sealed}"
+}
+
 pub fn challenge_question(view: View) -> Text {
   suspects = seats.filter(seat => scoring.may_challenge(view.seat, seat))
   names = wording.names(suspects.map(seat => view.writer(seat)), "or")

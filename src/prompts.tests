@@ -30,6 +30,19 @@ test "a turn shows the note that was seen, and what each card would do" {
     """
 }
 
+test "a reminder has the real notes, and the will's writer gets only their own" {
+  expect reminder(View { ..clara, own_note: :halve(:agata, :clara) }) == """
+    You saw Boris's note: swap Agata and Boris.
+    You sealed: halve Agata's gift.
+    """
+  expect reminder(View {
+    ..clara,
+    seat: 0,
+    seen: none,
+    own_note: :will([:dima, :clara, :boris, :agata]),
+  }) == "You sealed: will the gifts to Dima, Clara, Boris and Agata."
+}
+
 test "only the writers of unseen notes are offered for a challenge" {
   expect challenge_question(clara).starts_with("Do you challenge Agata or Dima? ")
 }
