@@ -40,8 +40,8 @@ pub type Game {
   deck: Rng,
   standings: Standings = Standings(),
 }
-  // The same people play throughout.
-  claim every method { @people == old @people and @seed == old @seed }
+  // Nobody joins a game that has begun, or comes back after leaving.
+  claim every method { (old @people).has_all(@people) and @seed == old @seed }
 
 pub fn Game.new(seed: u64, people: Set<Relative>) -> Game {
   claim result.people == people and result.seed == seed
@@ -53,41 +53,89 @@ pub fn Game.new(seed: u64, people: Set<Relative>) -> Game {
 
 fn announce(text: Str) { Console.print(text) }
 
-fn Game.ask_for_doll(self, view: View) -> Doll {
-  claim before player.choose_doll(shown) { shown == view and @people.has(view.me()) }
+// Moves the cursor to the top, and clears the screen and then its scrollback.
+fn wipe() { Console.print("\u{1b}[H\u{1b}[2J\u{1b}[3J") }
+
+// Puts back what the whole table could see before a wipe.
+fn reprint(totals: Standings, testator: Relative, claims: [Note]) {
+  announce(totals.summary())
+  announce(narration.round_begins(testator))
+  for seat, claimed in claims {
+    announce(narration.sealing(seated(testator, seat), seat, claimed))
+  }
+}
+
+fn Game.is_shared(self) -> Bool { @people.size > 1 }
+
+// Calls this relative's person to a shared terminal. They may drop out instead.
+fn Game.hand_over(edit self, relative: Relative) {
+  if @is_shared() and @people.has(relative) and player.hand_over(relative) is :leaving {
+    @people.swap_remove(relative)
+    announce(narration.leaving(relative))
+  }
+}
+
+// Runs a person's turn. On a shared terminal, it's wiped however it ends.
+fn Game.take_turn<T: Owned, E>(self, view: View, choose: fn() -> T fails E) -> T {
+  if not @is_shared() { return choose() }
+
+  answer = choose() catch e {
+    wipe()
+    fail e
+  }
+
+  wipe()
+  reprint(@standings, view.testator, view.claims)
+  answer
+}
+
+// A person was playing this relative at first, and hasn't left since.
+spec fn has_person(relative: Relative, at_first: Set<Relative>) -> Bool {
+  at_first.has(relative) and not player.hand_over(relative) returned :leaving
+}
+
+fn Game.ask_for_doll(edit self, view: View) -> Doll {
+  claim before player.choose_doll(shown) { shown == view and has_person(view.me(), old @people) }
   claim before computer.choose_doll(shown, dice) {
-    shown == view and identical(dice, dice_for(@seed, view.testator, view.seat, :doll))
+    shown == view and identical(dice, dice_for(old @seed, view.testator, view.seat, :doll))
   }
 
   claim if succeeds {
-    if @people.has(view.me()) {
+    if has_person(view.me(), old @people) {
       last player.choose_doll returned doll and doll == result
     } else {
       last computer.choose_doll returned doll and doll == result
     }
   }
 
-  if @people.has(view.me()) { return player.choose_doll(view) }
+  @hand_over(view.me())
+  if @people.has(view.me()) { return @take_turn(view, () => player.choose_doll(view)) }
 
   var dice = dice_for(@seed, view.testator, view.seat, :doll)
   computer.choose_doll(view, edit dice)
 }
 
-fn Game.ask_for_challenge(self, view: View) -> Seat? {
-  claim before player.choose_challenge(shown, _) { shown == view and @people.has(view.me()) }
+fn Game.ask_for_challenge(edit self, view: View) -> Seat? {
+  claim before player.choose_challenge(shown, _) {
+    shown == view and has_person(view.me(), old @people)
+  }
+
   claim before computer.choose_challenge(shown, dice) {
-    shown == view and identical(dice, dice_for(@seed, view.testator, view.seat, :challenge))
+    shown == view and identical(dice, dice_for(old @seed, view.testator, view.seat, :challenge))
   }
 
   claim if succeeds {
-    if @people.has(view.me()) {
+    if has_person(view.me(), old @people) {
       last player.choose_challenge returned target and target == result
     } else {
       last computer.choose_challenge returned target and target == result
     }
   }
 
-  if @people.has(view.me()) { return player.choose_challenge(view, @began_shared) }
+  @hand_over(view.me())
+  if @people.has(view.me()) {
+    return @take_turn(view, () => player.choose_challenge(view, @began_shared))
+  }
 
   var dice = dice_for(@seed, view.testator, view.seat, :challenge)
   computer.choose_challenge(view, edit dice)
@@ -106,7 +154,7 @@ spec fn are_as_made(challenges: [Seat?]) -> Bool {
   }
 }
 
-fn Game.seal_dolls(self, edit round: Round) {
+fn Game.seal_dolls(edit self, edit round: Round) {
   proved require round.sealed().is_empty()
   claim if succeeds { are_as_chosen(round.sealed()) }
 
@@ -121,7 +169,7 @@ fn Game.seal_dolls(self, edit round: Round) {
 }
 
 // Nobody hears a challenge until everyone has decided.
-fn Game.gather_challenges(self, round: Round) -> Challenges {
+fn Game.gather_challenges(edit self, round: Round) -> Challenges {
   claim if succeeds { are_as_made(result) }
   claim if succeeds { scoring.are_allowed(result) }
 
@@ -157,6 +205,7 @@ spec fn is_as_played(opening: Opening, challenges: Challenges) -> Bool {
 
 spec fn is_about_a_round(text: Str) -> Bool {
   narration.sealing returned text
+    or narration.leaving returned text
     or narration.challenging returned text
     or narration.reading_out returned text
     or Standings.scoreboard returned text
@@ -207,7 +256,13 @@ fn Game.play_round(edit self, testator: Relative) {
 
   // Nothing else is printed, apart from the player's own questions.
   claim before announce(text) { is_about_a_round(text) }
-  claim never uses Stdout except [announce, player.choose_doll, player.choose_challenge]
+  claim never uses Stdout except [
+    announce,
+    wipe,
+    player.hand_over,
+    player.choose_doll,
+    player.choose_challenge,
+  ]
 
   var round = Round.deal(testator, edit @deck)
   @seal_dolls(edit round)
@@ -259,7 +314,7 @@ pub fn Game.play(edit self) {
 
   for index, testator in Relative.all {
     if index > 0 and not @people.is_empty() { player.wait_to_rotate() }
-    announce(narration.round_begins(index + 1, testator))
+    announce(narration.round_begins(testator))
     @play_round(testator)
   }
 

@@ -275,3 +275,73 @@ test "a game for one has nothing that's meant for sharing" with scenarios {
     }
   })
 }
+
+test "only the relative's own name starts a private turn" with scenarios {
+  with_game(() => {
+    line = "Everyone else, look away. Clara, type your name, or \"leave\" to drop out.\n"
+    process = start_command("--as clara,dima --seed 7")
+    process.type_text("\ndima\n1\nclara dima\n")
+    expect becomes_true(1s, () => process.stdout().ends_with("gift.\"\n\n{line.repeat(5)}"))
+    process.type_text("c\n")
+    expect becomes_true(1s, () => process.stdout().contains("{line}\nYour turn, Clara."))
+    process.type_text("quit\n")
+    expect process.wait_for_exit(1s) == 0
+  })
+}
+
+test "when all but one leave at once, the computers play as in a game for one" with scenarios {
+  seed = each(1..=3)
+  with_game(() => {
+    alone = run_command("--seed {seed}", input: quiet_round.repeat(4)).stdout
+    input = "leave\n".repeat(3) + quiet_round.repeat(4)
+    deserted = run_command("--seed {seed} --as a,b,c,d", input: input).stdout
+    expect deserted.count("leaves the table, and a computer takes over.") == 3
+    expect deserted.count("look away") == 3 and deserted.count("You sealed: ") == 4
+    expect lines_of_play(deserted) == lines_of_play(alone)
+  })
+}
+
+// Leaves out the welcome, blank lines, handovers and reminders.
+fn lines_of_play(printed: Str) -> List<Str> {
+  rounds = printed.cut_text("=====").1 else panic("no round")
+  marks = ["look away", "takes over", "You saw ", "You sealed: "]
+  rounds.lines().filter(line => not line.is_empty() and not marks.any(mark => line.contains(mark)))
+}
+
+const wipe = "\u{1b}[H\u{1b}[2J\u{1b}[3J\n"
+
+// Seals two dolls, and makes two challenges, in the first round of Agata and Boris.
+const two_turns_each: List<Text> = ["a", "1", "", "b", "1", "", "a", "", "b", ""]
+
+test "a game that ends during a private turn wipes first, and reprints nothing" with scenarios {
+  answered = each(0..=two_turns_each.size)
+  (ending, exit_code, farewell) =
+    each(("quit\n", 0, "You leave the table, and the family argues on.\n"), ("", 1, ""))
+  input = two_turns_each[..answered].map(line => "{line}\n").join("") + ending
+  with_game(() => {
+    played = run_command("--as a,b --seed 1", input: input)
+    expect played.exit_code == exit_code and played.stdout.ends_with(farewell)
+    expect played.stdout.ends_with("{wipe}{farewell}") == (answered is 1 | 2 | 4 | 5 | 7 | 9)
+  })
+}
+
+test "a wipe is followed by the totals, the heading and the claims, with the new one once"
+    with scenarios {
+  with_game(() => {
+    printed = run_command("--as b,c --seed 7", input: "b\n3\nreverse\n").stdout
+    expect printed.cut_text(wipe).1 == """
+      Totals: Agata 0, Boris 0, Clara 0, Dima 0.
+
+      ===== Round 1 of 4: Agata, then Boris, then Clara, then Dima =====
+
+      Agata seals the smallest doll.
+          "My note says to will the gifts to Boris, Agata, Dima and Clara."
+
+      Boris seals the second doll.
+          "My note says to reverse the note within."
+
+      Everyone else, look away. Clara, type your name, or "leave" to drop out.
+
+      """
+  })
+}

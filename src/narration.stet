@@ -6,13 +6,17 @@ import ./round { Opening }
 import ./scoring { Challenges }
 import ./wording
 
-pub fn round_begins(number: Int, testator: Relative) -> Text {
+pub fn round_begins(testator: Relative) -> Text {
   order = seats.map(seat => seated(testator, seat).title).join(", then ")
-  "\n===== Round {number} of {seat_count}: {order} ====="
+  "\n===== Round {Int(testator) + 1} of {seat_count}: {order} ====="
 }
 
 pub fn sealing(writer: Relative, seat: Seat, claimed: Note) -> Text {
   "\n{writer.title} seals the {wording.doll(seat)}.\n    \"My note says to {wording.order(claimed)}.\""
+}
+
+pub fn leaving(relative: Relative) -> Text {
+  "{relative.title} leaves the table, and a computer takes over."
 }
 
 pub fn challenging(testator: Relative, challenges: Challenges) -> Text {

@@ -1,16 +1,16 @@
 // Asks the person at the terminal for their moves.
 import io
 import system
-import ./family { Seat }
+import ./family { Relative, Seat }
 import ./prompts
-import ./replies
+import ./replies { Handover }
 import ./round { Doll }
 import ./view { View }
 
 pub type Left = quit | input_ended
 
 // Repeats a question until `understand` accepts the reply. `refusal` says why it wouldn't.
-fn ask<T: Owned>(question: Str, refusal: Str, understand: fn([Text]) -> T?) -> T {
+fn ask<T: Owned>(question: Str, refusal: Str?, understand: fn([Text]) -> T?) -> T {
   loop {
     Console.print(question)
     line = io.read_stdin_line(system.no_limit) else fail Left.input_ended
@@ -20,10 +20,16 @@ fn ask<T: Owned>(question: Str, refusal: Str, understand: fn([Text]) -> T?) -> T
       ["help"] | ["?"] => Console.print("{prompts.rules()}\n")
       else => {
         if understand(reply) is some(answer) { return answer }
-        Console.print(refusal)
+        if refusal is some(reason) { Console.print(reason) }
       }
     }
   }
+}
+
+// Waits until this relative's person has the terminal to themselves, or drops out.
+pub fn hand_over(relative: Relative) -> Handover {
+  Console.print("")
+  ask(prompts.handover_question(relative), none, reply => replies.handover(reply, relative))
 }
 
 pub fn choose_doll(view: View) -> Doll {
@@ -77,5 +83,5 @@ pub fn choose_challenge(view: View, with_reminder: Bool) -> Seat? {
 // Gives the player time to read the opening before it scrolls away. Any reply will do.
 pub fn wait_to_rotate() {
   Console.print("")
-  _ = ask(prompts.rotation_question, "", _ => some(true))
+  _ = ask(prompts.rotation_question, none, _ => some(true))
 }

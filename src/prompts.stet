@@ -132,4 +132,8 @@ pub fn challenge_question(view: View) -> Text {
   "Do you challenge {names}? Type a name, or press Enter to pass."
 }
 
+pub fn handover_question(relative: Relative) -> Text {
+  "Everyone else, look away. {relative.title}, type your name, or \"leave\" to drop out."
+}
+
 pub const rotation_question = "Press Enter to change seats."

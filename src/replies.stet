@@ -96,3 +96,14 @@ pub fn challenge(reply: [Text], view: View) -> Challenge? {
   seat = try seats.first_where(place => view.writer(place) == accused)
   if scoring.may_challenge(view.seat, seat) { :against(seat) } else { none }
 }
+
+pub type Handover = ready | leaving
+
+// Reads the reply to the line that hands the terminal to `wanted`.
+pub fn handover(reply: [Text], wanted: Relative) -> Handover? {
+  match reply {
+    ["leave"] => :leaving
+    [word] if relative(word) == wanted => :ready
+    else => none
+  }
+}

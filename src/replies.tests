@@ -14,6 +14,7 @@ const agata = View {
 fn typed_card(line: Str) -> Note? { card(words(line), agata) }
 fn typed_claim(line: Str) -> Note? { claimed(words(line), agata, :reversal) }
 fn typed_challenge(line: Str) -> Challenge? { challenge(words(line), agata) }
+fn typed_handover(line: Str) -> Handover? { handover(words(line), :agata) }
 
 test typed_card {
   "1"                    => :swap(:agata, :dima)
@@ -51,6 +52,20 @@ test typed_challenge {
   "b c"   => none
   "and"   => none
   " , "   => none
+}
+
+test typed_handover {
+  "a"           => :ready
+  " AGATA. "    => :ready
+  "Leave"       => :leaving
+  ""            => none
+  "."           => none
+  "and"         => none
+  "1"           => none
+  "l"           => none
+  "boris"       => none
+  "agata boris" => none
+  "agata leave" => none
 }
 
 test "every note can be typed as the game prints it" (seat: Seat, writer: Relative) {

@@ -65,6 +65,10 @@ pub fn Standings.scoreboard(self, opening: Opening, challenges: Challenges) -> T
   "\n{header}\n{rows.join("\n")}"
 }
 
+pub fn Standings.summary(self) -> Text {
+  "Totals: {Relative.all.map(relative => "{relative.title} {@total(relative)}").join(", ")}."
+}
+
 pub fn Standings.finale(self) -> Text {
   winners = @leaders()
   verb = if winners.size == 1 { "wins" } else { "share the win" }
