@@ -345,3 +345,28 @@ test "a wipe is followed by the totals, the heading and the claims, with the new
       """
   })
 }
+
+// The owner's examples: what's typed, and what's printed, with <ESC> for the escape character.
+const transcripts = embed "transcripts/"
+
+fn transcript(name: Str) -> Text {
+  file = transcripts.first_where(entry => entry.0 == name) else panic("no such transcript")
+  file.1.utf8_lossy().replace("<ESC>", "\u{1b}")
+}
+
+test "the owner's example games are printed exactly" with scenarios {
+  (name, arguments, exit_code) = each(
+    ("two_play_to_the_end", "--as dima,boris --seed 7", 0),
+    ("quit_at_a_handover", "--as 'D, cl' --as Boris,AGATA --seed 12", 0),
+    ("quit_in_a_private_turn", "--as clara,dima --seed 7", 0),
+    ("input_ends_in_a_challenge", "--as a,b,c,d --seed 3", 1),
+    ("two_of_three_leave", "--as agata,boris,clara --seed 21", 0),
+    ("one_plays_alone", "--as Cl --seed 5", 0),
+  )
+  with_game(() => {
+    played = run_command(arguments, input: transcript("{name}.in"))
+    expect played.stdout == transcript("{name}.out")
+    expect played.exit_code == exit_code
+    expect played.stderr.contains("ended") == (exit_code == 1)
+  })
+}

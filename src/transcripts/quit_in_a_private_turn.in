@@ -1,0 +1,8 @@
+
+dima
+1
+help
+Clara.
+leave
+2
+quit
