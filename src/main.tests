@@ -1,6 +1,8 @@
 // These tests run the real main on a simulated machine.
+import random { Rng }
 import server/scenarios { becomes_true, run_command, start_command }
 import ./notes { Note }
+import ./onlooker
 import ./referee
 import ./wording
 
@@ -368,5 +370,117 @@ test "the owner's example games are printed exactly" with scenarios {
     expect played.stdout == transcript("{name}.out")
     expect played.exit_code == exit_code
     expect played.stderr.contains("ended") == (exit_code == 1)
+  })
+}
+
+// What a person answered in one round, as far as they got. Cards go by their numbers.
+data Answers { doll: (Int, Int)? = none, challenge: Text? = none }
+
+// The lines that some people type in a whole game, and what each means by them.
+data Script { lines: List<Text> = [], answers: Map<(Int, Relative), Answers> = Map() }
+
+// Makes random moves, with mistakes at the handovers and people who drop out.
+fn script_for(starters: [Relative], edit rng: Rng) -> Script {
+  var script = Script {}, people = Set.of(starters)
+  for round in 0..4 {
+    for turn in 0..8 {
+      (seat, relative) = (turn % 4, Relative.all[(round + turn) % 4])
+      if not people.has(relative) { continue }
+      if people.size > 1 {
+        neighbor = Relative.all[(Int(relative) + 1) % 4]
+        script.lines.push(["", "1", neighbor.name][rng.below(3)])
+        is_leaving = rng.below(10) == 0
+        script.lines.push(if is_leaving { "leave" } else { relative.name })
+        if is_leaving {
+          people.swap_remove(relative)
+          continue
+        }
+      }
+
+      edit answers = script.answers.get_or_insert((round, relative), Answers {})
+      if turn < 4 {
+        (card, claimed) = (1 + rng.below(3), 1 + rng.below(3))
+        script.lines.append(["leave", "{card}", "{claimed}"])  // It's too late to leave here.
+        answers.doll = (card, claimed)
+      } else {
+        unseen = Relative.all[(Int(relative) + 1 + rng.below(2)) % 4]
+        accused = if rng.below(3) == 0 { "" } else { unseen.title }
+        script.lines.push(accused)
+        answers.challenge = accused
+      }
+    }
+
+    script.lines.push("")
+  }
+
+  script
+}
+
+// Checks that a relative's moves in a round are their person's answers.
+fn check_answers(relative: Relative, answers: Answers, printed: Str) {
+  moves = moves_of(relative, printed)
+  turn = printed.cut_text("Your turn, {relative.title}.").1
+  expect (turn is none) == (answers.doll is none)
+  if turn is some(shown) and answers.doll is some((card, claimed)) {
+    hand = (shown.cut_text("your cards are:\n").1 else panic("no cards")).lines()[..3]
+    cards = hand.map(line => "{line["    1. ".size..].cut('(').0.trim()}")
+    expect moves.note.ends_with("wrote: {cards[card - 1]}.")
+    expect moves.claimed.ends_with("says to {cards[claimed - 1]}.\"")
+  }
+
+  match answers.challenge {
+    some("") => expect moves.challenge is none
+    some(accused) => expect printed.contains("{relative.title} points at {accused}.")
+    none => {}
+  }
+}
+
+test "any two to four people keep their secrets and make their own moves until they leave"
+    with scenarios {
+  set_time_limit(120s)
+  company = each("ab", "ac", "ad", "bc", "bd", "cd", "abc", "abd", "acd", "bcd", "abcd")
+  seed = each(1..=5) * 1000 + company.bytes.sum(initial => Int(initial))
+  people = Relative.all.filter(relative => company.has(relative.name[0]))
+  var rng = random.new(seed)
+  script = script_for(people, edit rng)
+  with_game(() => {
+    arguments = "--seed {seed} --as {people.map(relative => relative.name).join(",")}"
+    played = run_command(arguments, input: script.lines.join("\n"))
+    expect played.exit_code == 0 and played.stderr == ""
+    onlooker.check_game(played.stdout, people.map(relative => "{relative.title}"))
+
+    printed = without_reprinted_headings(played.stdout)
+    referee.check_game(printed)
+    for round, text in printed.split_text("===== Round ").list()[1..] {
+      for relative in Relative.all {
+        check_answers(relative, script.answers.get((round, relative)) else Answers {}, text)
+      }
+    }
+  })
+}
+
+// The referee tells the rounds apart by their headings.
+fn without_reprinted_headings(printed: Str) -> Text {
+  var headings = Set<Text>()
+  printed.lines().filter(line => not line.starts_with("=====") or headings.add(line)).join("\n")
+}
+
+test "a seed deals a relative the same cards, whoever else plays" with scenarios {
+  with_game(() => {
+    games = [
+      run_command("--seed 9 --as a", input: quiet_round.repeat(4)),
+      run_command(
+        "--seed 9 --as a,b",
+        input: "a\n1\n\nb\n2\n3\na\n\nleave\n\n{quiet_round.repeat(3)}",
+      ),
+    ]
+    hands = games.map(played => {
+      played.stdout.split_text("Your turn, Agata.").list()[1..].flat_map(turn => {
+        hand = turn.cut_text("Your secret").1 else panic("no hand")
+        hand.lines()[..4].map(line => "{line.cut('(').0}")
+      })
+    })
+
+    expect hands[0].size == 16 and hands[0] == hands[1]
   })
 }

@@ -164,6 +164,20 @@ fn check_turn(turn: Str, nest: [Written], printed: Str) {
   }
 }
 
+// Checks that a reminder after a handover has the notes that this relative saw and sealed.
+fn check_reminders(nest: [Written], printed: Str) {
+  for seat, own in nest {
+    handover = "{own.writer}, type your name, or \"leave\" to drop out.\n\nYou "
+    turn = printed.cut_text(handover).1 else continue
+    var due = words("sealed") + own.note
+    if nest.get(seat - 1) is some(seen) {
+      due = words("saw {seen.writer}'s note") + seen.note + words("You") + due
+    }
+
+    expect words(split(turn, "Do you challenge").0) == due
+  }
+}
+
 // Returns who challenged a writer, in the order of the seats.
 fn accusers(writer: Str, printed: Str) -> List<Text> {
   pointing = printed.lines().filter(line => line.contains(" points at {writer}."))
@@ -185,7 +199,8 @@ fn points(cell: Str) -> Int? {
 fn check_round(printed: Str, writers: [Text], edit totals: Map<Text, Int>) {
   nest = checked_nest(printed)
   expect nest.map(written => written.writer) == writers
-  if printed.cut_text("\nYour turn, ").1 is some(turn) { check_turn(turn, nest, printed) }
+  for turn in printed.split_text("\nYour turn, ").list()[1..] { check_turn(turn, nest, printed) }
+  check_reminders(nest, printed)
 
   var for_claim = Map.of(family, name => (name, 0))
   var for_challenge = copy for_claim

@@ -17,3 +17,14 @@ test "$(grep ' wrote: ' first)" != "$(grep ' wrote: ' other)"
 } | "$PROGRAM" --seed 7 > played
 test "$(grep -c "That isn't one of your cards" played)" = 2
 tail -n 1 played | grep -q ' points\.$'
+
+# At a handover, those two lines just get the question again. Input that ends in a private turn
+# wipes it before the message, which would otherwise be wiped too.
+status=0
+{
+  head -c 1000000 /dev/zero | tr '\0' a
+  printf '\n\377\376\nagata\r\n'
+} | "$PROGRAM" --seed 7 --as a,b > shared 2>&1 || status=$?
+test "$status" = 1
+test "$(grep -c 'look away' shared)" = 3
+test "$(tail -n 2 shared)" = "$(printf '\033[H\033[2J\033[3J\ndolls: the input ended before the game did')"
