@@ -181,6 +181,20 @@ fn Game.gather_challenges(edit self, round: Round) -> Challenges {
 // The note that a seat's writer chose, if they have yet.
 spec fn chosen_note(seat: Int) -> Note? { Game.ask_for_doll.calls.get(seat)?.result?.note }
 
+spec fn chosen_claim(seat: Int) -> Note? { Game.ask_for_doll.calls.get(seat)?.result?.claimed }
+
+// These are the claims that the writers have made so far, in order.
+spec fn are_as_claimed(claims: [Note]) -> Bool {
+  claims.size == Game.ask_for_doll.calls.size
+    and every at, claimed in claims { Game.ask_for_doll.calls[at].result?.claimed == claimed }
+}
+
+spec fn are_claims_announced() -> Bool {
+  after Game.ask_for_doll(_, shown) returned doll {
+    narration.sealing(shown.me(), shown.seat, doll.claimed) called
+  } and after narration.sealing returned text { announce(text) called }
+}
+
 // This has a seat's own cards and note, the previous note and the claims so far, and nothing else.
 spec fn is_fair(shown: View) -> Bool {
   View { testator, seat, hand, seen, own_note, claims } = shown
@@ -190,8 +204,7 @@ spec fn is_fair(shown: View) -> Bool {
     and hand == dealt.hand(seat)
     and seen == chosen_note(seat - 1)
     and own_note == chosen_note(seat)
-    and claims.size == Game.ask_for_doll.calls.size
-    and every at, claimed in claims { Game.ask_for_doll.calls[at].result?.claimed == claimed }
+    and are_as_claimed(claims)
 }
 
 // This is the round that was dealt, with just what each relative chose in it.
@@ -204,7 +217,9 @@ spec fn is_as_played(opening: Opening, challenges: Challenges) -> Bool {
 }
 
 spec fn is_about_a_round(text: Str) -> Bool {
-  narration.sealing returned text
+  narration.round_begins returned text
+    or narration.sealing returned text
+    or Standings.summary returned text
     or narration.leaving returned text
     or narration.challenging returned text
     or narration.reading_out returned text
@@ -230,11 +245,18 @@ fn Game.play_round(edit self, testator: Relative) {
 
   // The family hears the claim that the writer made, and not the note.
   claim before narration.sealing(writer, seat, claimed) {
-    last Game.ask_for_doll(_, shown) returned doll
-      and writer == shown.me()
-      and seat == shown.seat
-      and claimed == doll.claimed
+    writer == seated(testator, seat) and chosen_claim(seat) == claimed
   }
+
+  // Each claim is announced before anyone else is asked, so a reprint has nothing new.
+  claim before Game.ask_for_doll(_, _) { are_claims_announced() }
+  claim before Game.ask_for_challenge(_, _) { are_claims_announced() }
+  claim before reprint(totals, first, claims) {
+    totals == old @standings and first == testator and are_as_claimed(claims)
+  }
+
+  claim before Standings.summary(totals) { totals == old @standings }
+  claim before narration.round_begins(first) { first == testator }
 
   // What's announced, read out and scored is what each relative chose.
   claim before narration.challenging(first, challenges) {
@@ -306,9 +328,7 @@ pub fn Game.play(edit self) {
   claim before Game.play_round(current, _) { is_latest_deck(current.deck, old @deck) }
 
   // Between rounds, nothing is printed but their headings, the winners and the player's question.
-  claim before announce(text) {
-    is_about_a_round(text) or narration.round_begins returned text or Standings.finale returned text
-  }
+  claim before announce(text) { is_about_a_round(text) or Standings.finale returned text }
 
   claim never uses Stdout except [announce, Game.play_round, player.wait_to_rotate]
 
