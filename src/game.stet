@@ -9,6 +9,7 @@ import ./round { Doll, Opening, Round }
 import ./scoring { Challenges }
 import ./standings { Standings }
 import ./view { View }
+import ./prompts
 
 const deck_stream = 0
 
@@ -65,14 +66,66 @@ fn reprint(totals: Standings, testator: Relative, claims: [Note]) {
   }
 }
 
-fn Game.is_shared(self) -> Bool { @people.size > 1 }
+// A person was playing this relative at first, and hasn't left since.
+spec fn has_person(relative: Relative, at_first: Set<Relative>) -> Bool {
+  at_first.has(relative) and not player.hand_over(relative) returned :leaving
+}
+
+spec fn are_those_who_stayed(people: Set<Relative>, at_first: Set<Relative>) -> Bool {
+  every relative: Relative { people.has(relative) == has_person(relative, at_first) }
+}
+
+spec fn is_still_shared(at_first: Set<Relative>) -> Bool {
+  any one: Relative, other: Relative {
+    one != other and has_person(one, at_first) and has_person(other, at_first)
+  }
+}
+
+fn Game.is_shared(self) -> Bool {
+  claim result == any one: Relative, other: Relative {
+    one != other and @people.has(one) and @people.has(other)
+  }
+
+  @people.size > 1
+}
 
 // Calls this relative's person to a shared terminal. They may drop out instead.
 fn Game.hand_over(edit self, relative: Relative) {
+  claim are_those_who_stayed(@people, old @people)
+
   if @is_shared() and @people.has(relative) and player.hand_over(relative) is :leaving {
     @people.swap_remove(relative)
     announce(narration.leaving(relative))
   }
+}
+
+// This relative's name was typed at the latest handover, which came after the last turn.
+spec fn is_handed_to(relative: Relative) -> Bool {
+  last player.hand_over(wanted) returned :ready
+    and wanted == relative
+    and after wipe returned _ { player.hand_over called }
+}
+
+spec fn are_dolls_wiped() -> Bool {
+  after player.choose_doll returned _ { wipe called }
+    and after player.choose_doll failed _ { wipe called }
+}
+
+spec fn are_challenges_wiped() -> Bool {
+  after player.choose_challenge returned _ { wipe called }
+    and after player.choose_challenge failed _ { wipe called }
+}
+
+// Every turn that has ended, with an answer or without, has been wiped since.
+spec fn are_turns_wiped() -> Bool { are_dolls_wiped() and are_challenges_wiped() }
+
+spec fn is_safe_to_look(at_first: Set<Relative>) -> Bool {
+  not is_still_shared(at_first) or are_turns_wiped()
+}
+
+spec fn may_take_turn(relative: Relative, at_first: Set<Relative>) -> Bool {
+  has_person(relative, at_first)
+    and (not is_still_shared(at_first) or (are_turns_wiped() and is_handed_to(relative)))
 }
 
 // Runs a person's turn. On a shared terminal, it's wiped however it ends.
@@ -89,11 +142,6 @@ fn Game.take_turn<T: Owned, E>(self, view: View, choose: fn() -> T fails E) -> T
   answer
 }
 
-// A person was playing this relative at first, and hasn't left since.
-spec fn has_person(relative: Relative, at_first: Set<Relative>) -> Bool {
-  at_first.has(relative) and not player.hand_over(relative) returned :leaving
-}
-
 fn Game.ask_for_doll(edit self, view: View) -> Doll {
   claim before player.choose_doll(shown) { shown == view and has_person(view.me(), old @people) }
   claim before computer.choose_doll(shown, dice) {
@@ -107,6 +155,9 @@ fn Game.ask_for_doll(edit self, view: View) -> Doll {
       last computer.choose_doll returned doll and doll == result
     }
   }
+
+  claim are_those_who_stayed(@people, old @people)
+  claim not is_still_shared(old @people) or are_dolls_wiped()
 
   @hand_over(view.me())
   if @people.has(view.me()) { return @take_turn(view, () => player.choose_doll(view)) }
@@ -131,6 +182,9 @@ fn Game.ask_for_challenge(edit self, view: View) -> Seat? {
       last computer.choose_challenge returned target and target == result
     }
   }
+
+  claim are_those_who_stayed(@people, old @people)
+  claim not is_still_shared(old @people) or are_challenges_wiped()
 
   @hand_over(view.me())
   if @people.has(view.me()) {
@@ -157,9 +211,13 @@ spec fn are_as_made(challenges: [Seat?]) -> Bool {
 fn Game.seal_dolls(edit self, edit round: Round) {
   proved require round.sealed().is_empty()
   claim if succeeds { are_as_chosen(round.sealed()) }
+  claim are_those_who_stayed(@people, old @people)
+  claim not is_still_shared(old @people) or are_dolls_wiped()
 
   while round.next_seat() is some(seat) {
     invariant are_as_chosen(round.sealed())
+    invariant are_those_who_stayed(@people, old @people)
+    invariant not is_still_shared(old @people) or are_dolls_wiped()
 
     view = round.view(seat)
     doll = @ask_for_doll(view)
@@ -172,9 +230,17 @@ fn Game.seal_dolls(edit self, edit round: Round) {
 fn Game.gather_challenges(edit self, round: Round) -> Challenges {
   claim if succeeds { are_as_made(result) }
   claim if succeeds { scoring.are_allowed(result) }
+  claim are_those_who_stayed(@people, old @people)
+  claim not is_still_shared(old @people) or are_challenges_wiped()
 
   var challenges: Challenges = [none; seat_count]
-  for seat in seats { challenges[seat] = @ask_for_challenge(round.view(seat)) }
+  for seat in seats {
+    invariant are_those_who_stayed(@people, old @people)
+    invariant not is_still_shared(old @people) or are_challenges_wiped()
+
+    challenges[seat] = @ask_for_challenge(round.view(seat))
+  }
+
   challenges
 }
 
@@ -314,6 +380,19 @@ pub fn Game.play(edit self) {
   claim never uses player.choose_doll except [Game.ask_for_doll]
   claim never uses player.choose_challenge except [Game.ask_for_challenge]
 
+  // Before the opening, a secret is only put into words during a person's turn.
+  claim never uses prompts.turn except [player.choose_doll]
+  claim never uses prompts.reminder except [player.choose_challenge]
+
+  // While two people play, a turn follows its person's name, and is wiped before anything else is
+  // announced, anyone else is asked or the game ends.
+  claim before player.choose_doll(view) { may_take_turn(view.me(), old @people) }
+  claim before player.choose_challenge(view, _) { may_take_turn(view.me(), old @people) }
+  claim before announce(_) { is_safe_to_look(old @people) }
+  claim before player.hand_over(_) { is_safe_to_look(old @people) }
+  claim before player.wait_to_rotate() { is_safe_to_look(old @people) }
+  claim is_safe_to_look(old @people)
+
   // Each relative writes one will, so everyone has every seat once.
   claim before Game.play_round(_, testator) { Int(testator) == Game.play_round.calls.size }
   claim if succeeds { Game.play_round.calls.size == Relative.all.size }
@@ -333,6 +412,9 @@ pub fn Game.play(edit self) {
   claim never uses Stdout except [announce, Game.play_round, player.wait_to_rotate]
 
   for index, testator in Relative.all {
+    invariant are_those_who_stayed(@people, old @people)
+    invariant is_safe_to_look(old @people)
+
     if index > 0 and not @people.is_empty() { player.wait_to_rotate() }
     announce(narration.round_begins(testator))
     @play_round(testator)

@@ -28,6 +28,10 @@ fn ask<T: Owned>(question: Str, refusal: Str?, understand: fn([Text]) -> T?) -> 
 
 // Waits until this relative's person has the terminal to themselves, or drops out.
 pub fn hand_over(relative: Relative) -> Handover {
+  claim if succeeds {
+    last replies.handover(_, wanted) returned answer and wanted == relative and answer == result
+  }
+
   Console.print("")
   ask(prompts.handover_question(relative), none, reply => replies.handover(reply, relative))
 }
@@ -44,6 +48,8 @@ pub fn choose_doll(view: View) -> Doll {
       and sealed == result.note
       and said == result.claimed
   }
+
+  claim before prompts.turn(shown) { shown == view }
 
   Console.print(prompts.turn(view))
   note = ask(
@@ -66,6 +72,8 @@ pub fn choose_challenge(view: View, with_reminder: Bool) -> Seat? {
       none => answer == :nobody
     }
   }
+
+  claim before prompts.reminder(shown) { shown == view }
 
   Console.print("")
   if with_reminder { Console.print(prompts.reminder(view)) }

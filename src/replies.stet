@@ -101,6 +101,10 @@ pub type Handover = ready | leaving
 
 // Reads the reply to the line that hands the terminal to `wanted`.
 pub fn handover(reply: [Text], wanted: Relative) -> Handover? {
+  // Neither Enter nor someone else's name shows a secret, or gives up a place.
+  claim (result == Handover.ready) == (reply is [word] and relative(word) == wanted)
+  claim (result == Handover.leaving) == (reply is ["leave"])
+
   match reply {
     ["leave"] => :leaving
     [word] if relative(word) == wanted => :ready
