@@ -93,6 +93,9 @@ fn Game.is_shared(self) -> Bool {
 fn Game.hand_over(edit self, relative: Relative) {
   claim are_those_who_stayed(@people, old @people)
 
+  // Leaving changes nothing else.
+  claim identical(self, Game { ..old self, people: @people })
+
   if @is_shared() and @people.has(relative) and player.hand_over(relative) is :leaving {
     @people.swap_remove(relative)
     announce(narration.leaving(relative))
@@ -392,6 +395,18 @@ pub fn Game.play(edit self) {
   claim before player.hand_over(_) { is_safe_to_look(old @people) }
   claim before player.wait_to_rotate() { is_safe_to_look(old @people) }
   claim is_safe_to_look(old @people)
+
+  // A computer chooses only for a relative who has no person.
+  claim before computer.choose_doll(view, _) { not has_person(view.me(), old @people) }
+  claim before computer.choose_challenge(view, _) { not has_person(view.me(), old @people) }
+
+  // Nobody is called after leaving, and the last person gets no handovers, wipes or reprints.
+  claim before player.hand_over(relative) {
+    has_person(relative, old @people) and is_still_shared(old @people)
+  }
+
+  claim before wipe() { is_still_shared(old @people) }
+  claim before reprint(_, _, _) { is_still_shared(old @people) }
 
   // Each relative writes one will, so everyone has every seat once.
   claim before Game.play_round(_, testator) { Int(testator) == Game.play_round.calls.size }
