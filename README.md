@@ -1,9 +1,9 @@
 # The Will in the Dolls
 
-A bluffing game for the terminal, written in Stet. You and three computer relatives take turns
-sealing a note in a set of nesting dolls. The smallest holds a will, and each larger one swaps two
-heirs, halves a gift or reverses the note just within. You see only the note before yours, and
-everyone may lie about their own. Challenge a claim if you dare, and then the dolls are opened:
+A bluffing game for the terminal, written in Stet. Four relatives, played by people or computers,
+take turns sealing a note in a set of nesting dolls. The smallest holds a will, and each larger one
+swaps two heirs, halves a gift or reverses the note just within. You see only the note before yours,
+and everyone may lie about their own. Challenge a claim if you dare, and then the dolls are opened:
 
     ((o)) Boris wrote: halve Agata's gift.
         Boris takes the violin from Agata.
@@ -17,10 +17,12 @@ If it picked the seed, it prints that at the end, since the seed gives away ever
     stet build
     tmp/main                     # play as Dima, who writes last in the first round
     tmp/main --as agata          # or as agata, boris or clara
+    tmp/main --as agata,b,d      # three people share the terminal
     tmp/main --watch --seed 1    # watch four computers; a seed repeats the deal
 
 | When you're asked for | Type |
 |-|-|
+| your name, on a shared terminal | your name, or `leave` |
 | a card | `1`, `2` or `3` |
 | a claim | Enter for the truth, a card's number, or a note such as `will b c a d`, `swap boris clara`, `halve agata` or `reverse` |
 | a challenge | a name, or Enter to pass |
@@ -29,6 +31,22 @@ If it picked the seed, it prints that at the end, since the seed gives away ever
 An initial will do for a name. Looking rich gets you robbed, but looking selfless gets you
 challenged: the computers weigh every way that the dolls could be filled, and ask who would have
 gained by each note. Boris is the readiest to lie, and Clara the least.
+
+## Sharing a terminal
+
+Name two to four relatives in `--as`, with commas or by giving it again. Any beginning of a name
+will do, and computers play the rest. Each person has a private turn for their doll, and another for
+their challenge, which reminds them of the notes that they saw and sealed. A turn begins with:
+
+    Everyone else, look away. Clara, type your name, or "leave" to drop out.
+
+After your last answer, the game wipes the screen and its scrollback, and reprints the totals and
+this round's claims. **A terminal may ignore the wipe,** or keep its scrollback, so try yours before
+you trust it. Nor is a turn wiped from a file or a log, or if Ctrl-C kills the game.
+
+Type `leave` at that line, and a computer takes over your relative, with their note, claim and
+points. Once one person remains, there are no more handovers or wipes. `quit` ends the game for
+everyone.
 
 ## What's proved
 
@@ -62,7 +80,7 @@ that it never stops with a panic is only tested.
 
 **Nobody peeks**
 - For each choice, a relative is given their own hand and note, the previous note and the claims so
-  far, and nothing else of the round's secrets. The player is asked only for their own relative.
+  far, and nothing else of the round's secrets. A person is asked only for their own relative.
 - A computer chooses from that and its dice. Those depend only on the seed and on which choice it
   is, and are shared with no other choice, nor with the deal.
 - The dolls stay shut until all four have decided on their challenges. Until then, a round announces
@@ -70,7 +88,19 @@ that it never stops with a panic is only tested.
 - Each round is dealt from where the last one left the deck. That one hand doesn't give away another
   is only tested.
 - Until the game is over, it prints nothing but its title and welcome, the rounds, the winners and
-  the player's prompts, and nothing to standard error. That those leave out the seed is only tested.
+  the players' prompts and wipes, and nothing to standard error. That those leave out the seed is
+  only tested.
+
+**Sharing a terminal**
+- While two or more people play, a turn begins only after a new handover to its relative has been
+  answered with their name. However the turn ends, the wipe comes before anything else is announced,
+  anyone else is asked or the game ends. Which words count as a name, the wipe's characters and the
+  wording of a reminder are only tested.
+- A relative's choices are their person's answers until that person answers a handover with `leave`,
+  and a computer's afterward. Leaving changes no note, claim or total, nor the deck.
+- With fewer than two people, there are no handovers, wipes or reprints.
+- A reprint is made from the totals that the round began with, its heading, and claims that have
+  already been announced. That it follows the wipe and leaves nothing out is only tested.
 
 **The scores**
 - A relative scores their heirlooms, 10 for their keepsake if they inherit it, and 3 for a lie that
@@ -89,5 +119,9 @@ follows the moves to the inheritance for all 24,000 nests of the first round's s
 games, some with generated replies, it checks the seats, verdicts, scores and winners, and what the
 player is told on their turn. Other tests vary the player's note, and check that those who can't see
 it play the same.
+
+In random games for every group of two to four people, some of whom drop out, src/onlooker.tests
+reads the screen too. It checks that secrets appear only between a handover and a wipe, and that
+each reprint repeats just what was heard. src/transcripts has example games that must match exactly.
 
 The size of a hand, the computers' judgment and the command line are only tested too.

@@ -13,6 +13,12 @@ const title = "THE WILL IN THE DOLLS"
 const fresh_seeds = 1_000_000_000
 
 // The Will in the Dolls: four generations nest secret notes around an inheritance.
+//
+// Two to four people can share the terminal, as with --as agata,boris. Any
+// beginning of a name will do, and computers play the rest. Before each of your
+// turns, have the others look away and type your name, or type "leave" to let a
+// computer take over. The screen and its scrollback are wiped after the turn,
+// but a terminal may ignore the wipe, and leave your secrets in view.
 data Options {
   names: List<Text>,  // who plays, separated by commas (dima by default)
   watch: Bool,        // let computers play all four

@@ -50,6 +50,15 @@ test "a wrong --as is named and refused, even with --watch" with scenarios {
   })
 }
 
+test "--help explains sharing, and its limit" with scenarios {
+  with_game(() => {
+    help = run_command("--help").stdout
+    for words in ["share the terminal", `"leave"`, "may ignore the wipe"] {
+      expect help.contains(words)
+    }
+  })
+}
+
 test "--watch overrides a valid --as" with scenarios {
   with_game(() => {
     expect run_command("--watch --as a,b --seed 1") == run_command("--watch --seed 1")
