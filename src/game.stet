@@ -59,6 +59,8 @@ fn wipe() { Console.print("\u{1b}[H\u{1b}[2J\u{1b}[3J") }
 
 // Puts back what the whole table could see before a wipe.
 fn reprint(totals: Standings, testator: Relative, claims: [Note]) {
+  claim after narration.sealing returned text { announce(text) called }
+
   announce(totals.summary())
   announce(narration.round_begins(testator))
   for seat, claimed in claims {
@@ -161,6 +163,9 @@ fn Game.ask_for_doll(edit self, view: View) -> Doll {
 
   claim are_those_who_stayed(@people, old @people)
   claim not is_still_shared(old @people) or are_dolls_wiped()
+  claim before player.choose_doll(_) {
+    not is_still_shared(old @people) or (are_dolls_wiped() and is_handed_to(view.me()))
+  }
 
   @hand_over(view.me())
   if @people.has(view.me()) { return @take_turn(view, () => player.choose_doll(view)) }
@@ -188,6 +193,9 @@ fn Game.ask_for_challenge(edit self, view: View) -> Seat? {
 
   claim are_those_who_stayed(@people, old @people)
   claim not is_still_shared(old @people) or are_challenges_wiped()
+  claim before player.choose_challenge(_, _) {
+    not is_still_shared(old @people) or (are_challenges_wiped() and is_handed_to(view.me()))
+  }
 
   @hand_over(view.me())
   if @people.has(view.me()) {
@@ -214,6 +222,7 @@ spec fn are_as_made(challenges: [Seat?]) -> Bool {
 fn Game.seal_dolls(edit self, edit round: Round) {
   proved require round.sealed().is_empty()
   claim if succeeds { are_as_chosen(round.sealed()) }
+  claim if succeeds { are_claims_announced() }
   claim are_those_who_stayed(@people, old @people)
   claim not is_still_shared(old @people) or are_dolls_wiped()
 
