@@ -1,7 +1,7 @@
 # Notes
 
 ## Open questions about the spec
-None.
+- Should `back` reach past a sealed doll? Its ticket says that it takes back "your latest answer of this round". But at the challenge that's a claim about a sealed note, which rule 3 keeps, and at "Press Enter to change seats" it's a challenge, which rule 4 forbids choosing once the dolls are open. The ticket names neither rule, so they stand, and `back` is refused at both questions.
 
 ## Rules that must always hold
 1. Notes take effect in one fixed order, from the smallest doll outward.
@@ -16,6 +16,8 @@ None.
 10. While two or more people play, a secret appears before the opening only in the private turn of someone who may know it, after their name is typed. It's wiped before anything else is announced, anyone else is asked, or the game ends.
 11. A relative's choices are their own person's answers until that person leaves, and a computer's afterward. Leaving changes nothing already sealed, claimed or scored.
 12. A reprint tells only what the whole table has already heard.
+13. After an answer is taken back, the game goes on just as if the new answer had been given first.
+14. `back` changes only the answers of the person who types it.
 
 ## Other rules that a player would notice
 - Each note works on what the notes inside it left.
@@ -32,11 +34,14 @@ None.
 - A liar pays each challenger 4, a wrong challenger pays the writer 2, and a lie that nobody challenges earns 3. A score can go below 0.
 - Relatives who tie for the most points share the win.
 - A reply that isn't understood is asked for again, and costs nothing. Only a blank line counts as Enter.
+- `back` at the claim's question takes back the card, prints `You think again.` and asks just the card's question again. It costs nothing, however often it's used, and brings no extra handover or wipe. A doll is sealed once its claim is answered.
+- At the card's question, the challenge and "Press Enter to change seats", `back` prints `You can't go back from here.` and repeats the question. It never counts as an answer.
+- `back` is read as `quit` is, in any case and with or without a full stop, but has no short form.
 - A seed that the game picked is printed last: after the winners, `quit` or the end of the input. A game that's killed, as by Ctrl-C, doesn't print it.
 - `--as` takes names separated by commas, in any order, and giving it again adds more. Any beginning of a name will do, in any case, with or without spaces around it. An unknown, empty or repeated relative is a wrong option.
 - `--watch` reads no input, and overrides a valid `--as`.
 - A seed deals the same cards whoever plays.
-- While two or more people play, each has a private turn for their doll and another for their challenge, in seat order. Only that relative's name starts it. At the handover line `help`, `quit` and `leave` work too, and any other reply just gets the line again.
+- While two or more people play, each has a private turn for their doll and another for their challenge, in seat order. Only that relative's name starts it. At the handover line `help`, `quit` and `leave` work too, and any other reply, even `back`, just gets the line again.
 - In a game that began with two or more people, a challenge's turn reminds its person of the note that they saw, if any, and the one that they sealed.
 - A private turn ends with a wipe of the screen and its scrollback. Then come the totals of the finished rounds, oldest relative first, this round's heading and the claims announced so far.
 - "Press Enter to change seats" is asked once for the whole table.
