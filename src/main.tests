@@ -493,3 +493,63 @@ test "a seed deals a relative the same cards, whoever else plays" with scenarios
     expect hands[0].size == 16 and hands[0] == hands[1]
   })
 }
+
+const card_question = "Which card do you seal? Type a number from 1 to 3.\n"
+const thinking_again = "You think again.\n"
+const no_way_back = "You can't go back from here.\n"
+
+test "back at the claim asks just for the card again, and the new card is the truth"
+    with scenarios {
+  (back, first_card) = (each("back", "BACK", " Back. "), each(1, 2))
+  with_game(() => {
+    input = "{first_card}\n{back}\n2\n\n\nquit\n"
+    printed = run_command("--as boris --seed 77", input: input).stdout
+    expect printed.contains("or \"reverse\".\n{thinking_again}{card_question}What do you claim?")
+    expect moves_of(:boris, printed) == Moves {
+      note: "((o)) Boris wrote: swap Agata and Dima.",
+      claimed: "    \"My note says to swap Agata and Dima.\"",
+      challenge: none,
+    }
+  })
+}
+
+test "back is refused at a round's first question, after the sealing and after the opening"
+    with scenarios {
+  (answered, question) = each(
+    ("", card_question),
+    ("1\n\n", "Do you challenge Agata or Boris? Type a name, or press Enter to pass.\n"),
+    ("1\n\nb\n", "Press Enter to change seats.\n"),
+    (quiet_round, card_question),
+  )
+  with_game(() => {
+    asked = run_command("--seed 9", input: answered).stdout
+    refused = run_command("--seed 9", input: "{answered}back\nback\n").stdout
+    expect refused == asked + "{no_way_back}{question}".repeat(2)
+  })
+}
+
+test "on a shared terminal, back reaches neither a name nor an earlier turn" with scenarios {
+  answered = each(0..=two_turns_each.size)
+  input = two_turns_each[..answered].map(line => "{line}\n").join("")
+  with_game(() => {
+    asked = run_command("--as a,b --seed 1", input: input).stdout
+    (shown, ending) = (asked.trim_suffix(wipe), if asked.ends_with(wipe) { wipe } else { "" })
+    question = "{shown.lines().last() else panic("no question")}\n"
+    response = match answered {
+      0 | 3 | 6 | 8 => question
+      2 | 5 => "{thinking_again}{card_question}"
+      else => "{no_way_back}{question}"
+    }
+
+    expect run_command("--as a,b --seed 1", input: "{input}back\n").stdout
+      == "{shown}{response}{ending}"
+  })
+}
+
+test "back has no short form, and takes no number" with scenarios {
+  (answered, reply) = (each("", "1\n", "1\n\n", "1\n\n\n"), each("ba", "bac", "back 2"))
+  with_game(() => {
+    expect run_command("--seed 9", input: "{answered}{reply}\n")
+      == run_command("--seed 9", input: "{answered}nonsense\n")
+  })
+}

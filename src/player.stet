@@ -10,19 +10,29 @@ import ./view { View }
 pub type Left = quit | input_ended
 
 // Repeats a question until `understand` accepts the reply. `refusal` says why it wouldn't.
-fn ask<T: Owned>(question: Str, refusal: Str?, understand: fn([Text]) -> T?) -> T {
+// Returns none if the player types `back`.
+fn ask_or_back<T: Owned>(question: Str, refusal: Str?, understand: fn([Text]) -> T?) -> T? {
   loop {
     Console.print(question)
     line = io.read_stdin_line(system.no_limit) else fail Left.input_ended
     reply = replies.words(line.utf8_lossy())
     match reply {
       ["quit"] | ["q"] => fail Left.quit
+      ["back"] => return none
       ["help"] | ["?"] => Console.print("{prompts.rules()}\n")
       else => {
         if understand(reply) is some(answer) { return answer }
         if refusal is some(reason) { Console.print(reason) }
       }
     }
+  }
+}
+
+// Asks a question at which there's no answer to take back, or it's too late to.
+fn ask<T: Owned>(question: Str, refusal: Str?, understand: fn([Text]) -> T?) -> T {
+  loop {
+    if ask_or_back(question, refusal, understand) is some(answer) { return answer }
+    Console.print("You can't go back from here.")
   }
 }
 
@@ -33,9 +43,16 @@ pub fn hand_over(relative: Relative) -> Handover {
   }
 
   Console.print("")
-  ask(prompts.handover_question(relative), none, reply => replies.handover(reply, relative))
+  question = prompts.handover_question(relative)
+  loop {
+    // Like any other reply that isn't understood here, `back` just gets the line again.
+    answer = ask_or_back(question, none, reply => replies.handover(reply, relative)) else continue
+    return answer
+  }
 }
 
+// The card is the only answer that can be taken back. The claim seals the doll, which then never
+// changes, and by the question after a challenge the dolls are open.
 pub fn choose_doll(view: View) -> Doll {
   // What's sealed and what's claimed are the player's answers to those two questions.
   claim if succeeds {
@@ -52,17 +69,20 @@ pub fn choose_doll(view: View) -> Doll {
   claim before prompts.turn(shown) { shown == view }
 
   Console.print(prompts.turn(view))
-  note = ask(
-    prompts.card_question(view),
-    "That isn't one of your cards.",
-    reply => replies.card(reply, view),
-  )
-  claimed = ask(
-    prompts.claim_question(view),
-    "That isn't a note that you could have written.",
-    reply => replies.claimed(reply, view, note),
-  )
-  Doll { note, claimed }
+  loop {
+    note = ask(
+      prompts.card_question(view),
+      "That isn't one of your cards.",
+      reply => replies.card(reply, view),
+    )
+    answer = ask_or_back(
+      prompts.claim_question(view),
+      "That isn't a note that you could have written.",
+      reply => replies.claimed(reply, view, note),
+    )
+    if answer is some(claimed) { return Doll { note, claimed } }
+    Console.print("You think again.")
+  }
 }
 
 pub fn choose_challenge(view: View, with_reminder: Bool) -> Seat? {
