@@ -36,7 +36,7 @@ pub fn rules() -> Text {
     A liar pays each challenger {liar_pays}, a wrong challenger pays the writer {accuser_pays}, and a lie
     that nobody challenges earns {bluff_bonus}. The most points after four rounds wins.
 
-    Type "help" to see this again, or "quit" to leave.
+    Type "help" to see this again, "back" to change an answer, or "quit" to leave.
     """
 }
 
