@@ -373,6 +373,12 @@ test "the owner's example games are printed exactly" with scenarios {
     ("input_ends_in_a_challenge", "--as a,b,c,d --seed 3", 1),
     ("two_of_three_leave", "--as agata,boris,clara --seed 21", 0),
     ("one_plays_alone", "--as Cl --seed 5", 0),
+    ("back_picks_another_card", "--as boris --seed 77", 0),
+    ("back_again_and_again", "--as agata --seed 5", 0),
+    ("back_among_mistakes", "--as dima --seed 9", 0),
+    ("back_in_a_private_turn", "--as boris,clara --seed 77", 0),
+    ("input_ends_after_back", "--as agata,dima --seed 4", 1),
+    ("back_in_every_round", "--as clara --seed 31", 0),
   )
   with_game(() => {
     played = run_command(arguments, input: transcript("{name}.in"))

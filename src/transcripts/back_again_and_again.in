@@ -1,0 +1,10 @@
+back
+1
+BACK
+back
+3
+ Back. 
+3
+1
+b
+quit

@@ -1,0 +1,157 @@
+THE WILL IN THE DOLLS
+
+Four relatives each seal one of three cards in a nesting doll. You see only
+the note before yours. Then you tell everyone what yours says, and may lie.
+
+The smallest doll holds the will, which names the heirs of four gifts:
+    1st heir  45  dacha 20, ring 12, clock 9, teacup 4
+    2nd heir  29  piano 16, violin 11, spoon 2
+    3rd heir  19  samovar 13, shawl 6
+    4th heir   7  sleigh 7
+Each larger doll amends what's inside it:
+    swap     two heirs trade all that they have
+    halve    the writer takes an heir's 2nd, 4th, ... most valuable heirlooms
+    reverse  undoes the note just within, or reads the will backward
+
+You score what you inherit, and 10 more if it includes your secret keepsake.
+Before the opening, you may challenge one claim about a note you haven't seen.
+A liar pays each challenger 4, a wrong challenger pays the writer 2, and a lie
+that nobody challenges earns 3. The most points after four rounds wins.
+
+Type "help" to see this again, "back" to change an answer, or "quit" to leave.
+
+You are Dima the son. At the table are Agata the great-grandmother, Boris the
+grandfather and Clara the mother.
+
+===== Round 1 of 4: Agata, then Boris, then Clara, then Dima =====
+
+Agata seals the smallest doll.
+    "My note says to will the gifts to Agata, Boris, Clara and Dima."
+
+Boris seals the second doll.
+    "My note says to swap Agata and Dima."
+
+Clara seals the third doll.
+    "My note says to swap Agata and Clara."
+
+Your turn, Dima. You have the largest doll.
+  Clara's note says just what was claimed.
+  If nobody lied before that, the gifts are:
+    Agata  19  samovar and shawl
+    Boris  29  piano, violin and spoon
+    Clara   7  sleigh
+    Dima   45  dacha, ring, clock and teacup
+  Your secret keepsake is the spoon, and your cards are:
+    1. swap Agata and Clara     (you'd get 45)
+    2. halve Boris's gift       (you'd get 56)
+    3. reverse the note within  (you'd get 45)
+Which card do you seal? Type a number from 1 to 3.
+What do you claim? Press Enter for the truth, or bluff with a card's number
+or any note, such as "swap boris clara", "halve agata" or "reverse".
+That isn't a note that you could have written.
+What do you claim? Press Enter for the truth, or bluff with a card's number
+or any note, such as "swap boris clara", "halve agata" or "reverse".
+That isn't a note that you could have written.
+What do you claim? Press Enter for the truth, or bluff with a card's number
+or any note, such as "swap boris clara", "halve agata" or "reverse".
+
+Four relatives each seal one of three cards in a nesting doll. You see only
+the note before yours. Then you tell everyone what yours says, and may lie.
+
+The smallest doll holds the will, which names the heirs of four gifts:
+    1st heir  45  dacha 20, ring 12, clock 9, teacup 4
+    2nd heir  29  piano 16, violin 11, spoon 2
+    3rd heir  19  samovar 13, shawl 6
+    4th heir   7  sleigh 7
+Each larger doll amends what's inside it:
+    swap     two heirs trade all that they have
+    halve    the writer takes an heir's 2nd, 4th, ... most valuable heirlooms
+    reverse  undoes the note just within, or reads the will backward
+
+You score what you inherit, and 10 more if it includes your secret keepsake.
+Before the opening, you may challenge one claim about a note you haven't seen.
+A liar pays each challenger 4, a wrong challenger pays the writer 2, and a lie
+that nobody challenges earns 3. The most points after four rounds wins.
+
+Type "help" to see this again, "back" to change an answer, or "quit" to leave.
+
+What do you claim? Press Enter for the truth, or bluff with a card's number
+or any note, such as "swap boris clara", "halve agata" or "reverse".
+You think again.
+Which card do you seal? Type a number from 1 to 3.
+That isn't one of your cards.
+Which card do you seal? Type a number from 1 to 3.
+That isn't one of your cards.
+Which card do you seal? Type a number from 1 to 3.
+What do you claim? Press Enter for the truth, or bluff with a card's number
+or any note, such as "swap boris clara", "halve agata" or "reverse".
+
+Dima seals the largest doll.
+    "My note says to halve Boris's gift."
+
+Do you challenge Agata or Boris? Type a name, or press Enter to pass.
+
+Agata points at Boris. "That's not what you wrote!"
+Boris points at Dima. "That's not what you wrote!"
+Dima points at Boris. "That's not what you wrote!"
+
+The dolls are opened, and the notes are read from the smallest outward.
+
+(o) Agata wrote: will the gifts to Agata, Boris, Clara and Dima.
+    Agata is left the dacha, ring, clock and teacup.
+    Boris is left the piano, violin and spoon.
+    Clara is left the samovar and shawl.
+    Dima is left the sleigh.
+    Agata told the truth.
+
+((o)) Boris wrote: halve Clara's gift.
+    Boris takes the shawl from Clara.
+    Boris LIED, and was caught by Agata and Dima!
+
+(((o))) Clara wrote: swap Agata and Clara.
+    Agata takes the samovar from Clara.
+    Clara takes the dacha, ring, clock and teacup from Agata.
+    Clara told the truth.
+
+((((o)))) Dima wrote: swap Agata and Clara.
+    Agata takes the dacha, ring, clock and teacup from Clara.
+    Clara takes the samovar from Agata.
+    Dima LIED, and was caught by Boris!
+
+The inheritance:
+    Agata  45  dacha, ring, clock and teacup
+    Boris  35  piano, violin, shawl and spoon
+    Clara  13  samovar
+    Dima    7  sleigh
+
+           heirlooms      keepsake   claim  challenge   round   total
+    Agata         45     shawl   .       .         +4      49      49
+    Boris         35     clock   .      -8         +4      31      31
+    Clara         13     spoon   .       .          .      13      13
+    Dima           7     spoon   .      -4         +4       7       7
+
+Press Enter to change seats.
+
+===== Round 2 of 4: Boris, then Clara, then Dima, then Agata =====
+
+Boris seals the smallest doll.
+    "My note says to will the gifts to Dima, Boris, Agata and Clara."
+
+Clara seals the second doll.
+    "My note says to halve Dima's gift."
+
+Your turn, Dima. You have the third doll.
+  Clara lied! The note says to swap Boris and Clara.
+  If nobody lied before that, the gifts are:
+    Agata  19  samovar and shawl
+    Boris   7  sleigh
+    Clara  29  piano, violin and spoon
+    Dima   45  dacha, ring, clock and teacup
+  Your secret keepsake is the piano, and your cards are:
+    1. swap Agata and Dima      (you'd get 19)
+    2. halve Clara's gift       (you'd get 56)
+    3. swap Boris and Clara     (you'd get 45)
+Which card do you seal? Type a number from 1 to 3.
+You can't go back from here.
+Which card do you seal? Type a number from 1 to 3.
+You leave the table, and the family argues on.

@@ -1,0 +1,181 @@
+THE WILL IN THE DOLLS
+
+Four relatives each seal one of three cards in a nesting doll. You see only
+the note before yours. Then you tell everyone what yours says, and may lie.
+
+The smallest doll holds the will, which names the heirs of four gifts:
+    1st heir  45  dacha 20, ring 12, clock 9, teacup 4
+    2nd heir  29  piano 16, violin 11, spoon 2
+    3rd heir  19  samovar 13, shawl 6
+    4th heir   7  sleigh 7
+Each larger doll amends what's inside it:
+    swap     two heirs trade all that they have
+    halve    the writer takes an heir's 2nd, 4th, ... most valuable heirlooms
+    reverse  undoes the note just within, or reads the will backward
+
+You score what you inherit, and 10 more if it includes your secret keepsake.
+Before the opening, you may challenge one claim about a note you haven't seen.
+A liar pays each challenger 4, a wrong challenger pays the writer 2, and a lie
+that nobody challenges earns 3. The most points after four rounds wins.
+
+Type "help" to see this again, "back" to change an answer, or "quit" to leave.
+
+Boris and Clara share this terminal.
+
+===== Round 1 of 4: Agata, then Boris, then Clara, then Dima =====
+
+Agata seals the smallest doll.
+    "My note says to will the gifts to Boris, Agata, Clara and Dima."
+
+Everyone else, look away. Boris, type your name, or "leave" to drop out.
+Everyone else, look away. Boris, type your name, or "leave" to drop out.
+
+Your turn, Boris. You have the second doll.
+  Agata's note says just what was claimed.
+  So the gifts are:
+    Agata  29  piano, violin and spoon
+    Boris  45  dacha, ring, clock and teacup
+    Clara  19  samovar and shawl
+    Dima    7  sleigh
+  Your secret keepsake is the sleigh, and your cards are:
+    1. swap Boris and Dima      (you'd get 7 + keepsake)
+    2. swap Agata and Dima      (you'd get 45)
+    3. swap Agata and Clara     (you'd get 45)
+Which card do you seal? Type a number from 1 to 3.
+You can't go back from here.
+Which card do you seal? Type a number from 1 to 3.
+What do you claim? Press Enter for the truth, or bluff with a card's number
+or any note, such as "swap boris clara", "halve agata" or "reverse".
+You think again.
+Which card do you seal? Type a number from 1 to 3.
+What do you claim? Press Enter for the truth, or bluff with a card's number
+or any note, such as "swap boris clara", "halve agata" or "reverse".
+<ESC>[H<ESC>[2J<ESC>[3J
+Totals: Agata 0, Boris 0, Clara 0, Dima 0.
+
+===== Round 1 of 4: Agata, then Boris, then Clara, then Dima =====
+
+Agata seals the smallest doll.
+    "My note says to will the gifts to Boris, Agata, Clara and Dima."
+
+Boris seals the second doll.
+    "My note says to swap Boris and Dima."
+
+Everyone else, look away. Clara, type your name, or "leave" to drop out.
+
+Your turn, Clara. You have the third doll.
+  Boris lied! The note says to swap Agata and Clara.
+  If nobody lied before that, the gifts are:
+    Agata  19  samovar and shawl
+    Boris  45  dacha, ring, clock and teacup
+    Clara  29  piano, violin and spoon
+    Dima    7  sleigh
+  Your secret keepsake is the piano, and your cards are:
+    1. swap Clara and Dima      (you'd get 7)
+    2. swap Boris and Dima      (you'd get 29 + keepsake)
+    3. reverse the note within  (you'd get 19)
+Which card do you seal? Type a number from 1 to 3.
+What do you claim? Press Enter for the truth, or bluff with a card's number
+or any note, such as "swap boris clara", "halve agata" or "reverse".
+<ESC>[H<ESC>[2J<ESC>[3J
+Totals: Agata 0, Boris 0, Clara 0, Dima 0.
+
+===== Round 1 of 4: Agata, then Boris, then Clara, then Dima =====
+
+Agata seals the smallest doll.
+    "My note says to will the gifts to Boris, Agata, Clara and Dima."
+
+Boris seals the second doll.
+    "My note says to swap Boris and Dima."
+
+Clara seals the third doll.
+    "My note says to swap Boris and Dima."
+
+Dima seals the largest doll.
+    "My note says to reverse the note within."
+
+Everyone else, look away. Boris, type your name, or "leave" to drop out.
+
+You saw Agata's note: will the gifts to Boris, Agata, Clara and Dima.
+You sealed: swap Agata and Clara.
+Do you challenge Clara or Dima? Type a name, or press Enter to pass.
+<ESC>[H<ESC>[2J<ESC>[3J
+Totals: Agata 0, Boris 0, Clara 0, Dima 0.
+
+===== Round 1 of 4: Agata, then Boris, then Clara, then Dima =====
+
+Agata seals the smallest doll.
+    "My note says to will the gifts to Boris, Agata, Clara and Dima."
+
+Boris seals the second doll.
+    "My note says to swap Boris and Dima."
+
+Clara seals the third doll.
+    "My note says to swap Boris and Dima."
+
+Dima seals the largest doll.
+    "My note says to reverse the note within."
+
+Everyone else, look away. Clara, type your name, or "leave" to drop out.
+
+You saw Boris's note: swap Agata and Clara.
+You sealed: swap Boris and Dima.
+Do you challenge Agata or Dima? Type a name, or press Enter to pass.
+<ESC>[H<ESC>[2J<ESC>[3J
+Totals: Agata 0, Boris 0, Clara 0, Dima 0.
+
+===== Round 1 of 4: Agata, then Boris, then Clara, then Dima =====
+
+Agata seals the smallest doll.
+    "My note says to will the gifts to Boris, Agata, Clara and Dima."
+
+Boris seals the second doll.
+    "My note says to swap Boris and Dima."
+
+Clara seals the third doll.
+    "My note says to swap Boris and Dima."
+
+Dima seals the largest doll.
+    "My note says to reverse the note within."
+
+Agata points at Boris. "That's not what you wrote!"
+Boris points at Dima. "That's not what you wrote!"
+Dima points at Boris. "That's not what you wrote!"
+
+The dolls are opened, and the notes are read from the smallest outward.
+
+(o) Agata wrote: will the gifts to Boris, Agata, Clara and Dima.
+    Boris is left the dacha, ring, clock and teacup.
+    Agata is left the piano, violin and spoon.
+    Clara is left the samovar and shawl.
+    Dima is left the sleigh.
+    Agata told the truth.
+
+((o)) Boris wrote: swap Agata and Clara.
+    Agata takes the samovar and shawl from Clara.
+    Clara takes the piano, violin and spoon from Agata.
+    Boris LIED, and was caught by Agata and Dima!
+
+(((o))) Clara wrote: swap Boris and Dima.
+    Boris takes the sleigh from Dima.
+    Dima takes the dacha, ring, clock and teacup from Boris.
+    Clara told the truth.
+
+((((o)))) Dima wrote: halve Boris's gift.
+    Nothing changes hands.
+    Dima LIED, and was caught by Boris!
+
+The inheritance:
+    Agata  19  samovar and shawl
+    Boris   7  sleigh
+    Clara  29  piano, violin and spoon
+    Dima   45  dacha, ring, clock and teacup
+
+           heirlooms      keepsake   claim  challenge   round   total
+    Agata         19     spoon   .       .         +4      23      23
+    Boris          7    sleigh +10      -8         +4      13      13
+    Clara         29     piano +10       .          .      39      39
+    Dima          45    violin   .      -4         +4      45      45
+
+Press Enter to change seats.
+You leave the table, and the family argues on.

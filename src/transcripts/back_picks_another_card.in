@@ -1,0 +1,6 @@
+1
+back
+2
+
+
+quit

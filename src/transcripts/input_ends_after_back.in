@@ -1,0 +1,3 @@
+a
+2
+back
