@@ -88,12 +88,13 @@ test "any relative can play a whole game, honestly or not" with scenarios {
   })
 }
 
-type Reply = enter | number(u8) | name(Relative) | note(Note) | noise(Text)
+type Reply = enter | back | number(u8) | name(Relative) | note(Note) | noise(Text)
 type Replies = List<Reply> where it.size <= 40
 
 fn typed(reply: Reply) -> Text {
   match reply {
     :enter => ""
+    :back => "back"
     :number(number) => "{number % 5}"
     :name(relative) => relative.name
     :note(note) => wording.order(note)
@@ -557,5 +558,61 @@ test "back has no short form, and takes no number" with scenarios {
   with_game(() => {
     expect run_command("--seed 9", input: "{answered}{reply}\n")
       == run_command("--seed 9", input: "{answered}nonsense\n")
+  })
+}
+
+data Session { input: Text = "", printed: Text = "" }
+
+// Returns what to type at the question that ends on the first of these lines, so as to come back to
+// it, and what that should print. Returns none if no question ends there.
+fn detour(lines: [Str], wrong_card: Int) -> Session? {
+  question = "{lines[0]}\n"
+  match lines[0].words().list() {
+    ["Everyone", "else,", ..] => Session { input: "back\n", printed: question }
+    ["Do", "you", "challenge", ..] | ["Press", "Enter", ..] => {
+      Session { input: "back\n", printed: "{no_way_back}{question}" }
+    }
+    ["Which", "card", ..] => {
+      at = lines.find_where(line => line.starts_with("What do you claim?")) else panic("no claim")
+      Session {
+        input: "{wrong_card}\nback\nback\n",
+        printed: "{lines[at]}\n{lines[at + 1]}\n{thinking_again}{question}{no_way_back}{question}",
+      }
+    }
+    ["or", "any", "note,", ..] => Session {}  // The card's detour goes back from here.
+    else => none
+  }
+}
+
+// Adds up to two detours at each question of a game in which nobody went back.
+fn with_detours(replies: [Text], printed: Str, edit rng: Rng) -> Session {
+  lines = printed.lines()
+  var session = Session {}, answered = 0
+  for at, line in lines {
+    session.printed.add("{line}\n")
+    extra = detour(lines[at..], 1 + rng.below(3)) else continue
+    times = rng.below(3)
+    session.printed.add(extra.printed.repeat(times))
+    session.input.add("{extra.input.repeat(times)}{replies[answered]}\n")
+    answered += 1
+  }
+
+  session
+}
+
+test "however often people go back, the game is the one that their last answers would have given"
+    with scenarios {
+  set_time_limit(120s)
+  company = each("a", "b", "c", "d", "a,b", "b,d", "a,c,d", "a,b,c,d")
+  seed = each(1..=2) * 1000 + company.bytes.sum(initial => Int(initial))
+  var rng = random.new(seed)
+  script = script_for(Relative.all.filter(relative => company.has(relative.name[0])), edit rng)
+  with_game(() => {
+    arguments = "--seed {seed} --as {company}"
+    direct = run_command(arguments, input: script.lines.join("\n")).stdout
+    due = with_detours(script.lines, direct, edit rng)
+    played = run_command(arguments, input: due.input)
+    expect played.exit_code == 0 and played.stdout == due.printed
+    expect played.stdout.contains(thinking_again)
   })
 }

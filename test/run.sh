@@ -28,3 +28,12 @@ status=0
 test "$status" = 1
 test "$(grep -c 'look away' shared)" = 3
 test "$(tail -n 2 shared)" = "$(printf '\033[H\033[2J\033[3J\ndolls: the input ended before the game did')"
+
+# A player can go back as often as they like, and it changes nothing else.
+printf '2\n\n\nquit\n' | "$PROGRAM" --seed 7 > direct
+{
+  yes "$(printf '1\nback')" | head -n 200000
+  printf '2\n\n\nquit\n'
+} | "$PROGRAM" --seed 7 > wavering
+test "$(grep -c 'You think again' wavering)" = 100000
+test "$(sed -n '/^Dima seals/,$p' wavering)" = "$(sed -n '/^Dima seals/,$p' direct)"
