@@ -36,11 +36,16 @@ fn ask<T: Owned>(question: Str, refusal: Str?, understand: fn([Text]) -> T?) -> 
   }
 }
 
+// The line that settled a question was something other than `back`.
+spec fn is_really_answered() -> Bool { last replies.words returned reply and reply is not ["back"] }
+
 // Waits until this relative's person has the terminal to themselves, or drops out.
 pub fn hand_over(relative: Relative) -> Handover {
   claim if succeeds {
     last replies.handover(_, wanted) returned answer and wanted == relative and answer == result
   }
+
+  claim if succeeds { is_really_answered() }
 
   Console.print("")
   question = prompts.handover_question(relative)
@@ -49,6 +54,10 @@ pub fn hand_over(relative: Relative) -> Handover {
     answer = ask_or_back(question, none, reply => replies.handover(reply, relative)) else continue
     return answer
   }
+}
+
+spec fn is_card_picked_since_back() -> Bool {
+  after replies.words returned ["back"] { replies.card returned some(_) }
 }
 
 // The card is the only answer that can be taken back. The claim seals the doll, which then never
@@ -66,7 +75,16 @@ pub fn choose_doll(view: View) -> Doll {
       and said == result.claimed
   }
 
-  claim before prompts.turn(shown) { shown == view }
+  // After `back`, no claim is read until a card has been picked again, and no claim outlasts its
+  // card.
+  claim before replies.claimed(_, _, _) { is_card_picked_since_back() }
+  claim if succeeds {
+    after replies.card returned _ { replies.claimed called }
+  }
+
+  claim if succeeds { is_really_answered() }
+
+  claim before prompts.turn(shown) { shown == view and not prompts.turn called }
 
   Console.print(prompts.turn(view))
   loop {
@@ -93,6 +111,7 @@ pub fn choose_challenge(view: View, with_reminder: Bool) -> Seat? {
     }
   }
 
+  claim if succeeds { is_really_answered() }
   claim before prompts.reminder(shown) { shown == view }
 
   Console.print("")
@@ -108,8 +127,10 @@ pub fn choose_challenge(view: View, with_reminder: Bool) -> Seat? {
   }
 }
 
-// Gives the player time to read the opening before it scrolls away. Any reply will do.
+// Gives the player time to read the opening before it scrolls away. Any reply but `back` will do.
 pub fn wait_to_rotate() {
+  claim if succeeds { is_really_answered() }
+
   Console.print("")
   _ = ask(prompts.rotation_question, none, _ => some(true))
 }
