@@ -24,13 +24,24 @@ If it picked the seed, it prints that at the end, since the seed gives away ever
 |-|-|
 | your name, on a shared terminal | your name, or `leave` |
 | a card | `1`, `2` or `3` |
-| a claim | Enter for the truth, a card's number, or a note such as `will b c a d`, `swap boris clara`, `halve agata` or `reverse` |
+| a claim | Enter for the truth, a card's number, or a note such as `will b c a d`, `swap boris clara`, `halve agata` or `reverse`; or `back` to pick your card again |
 | a challenge | a name, or Enter to pass |
 | anything | `help` or `quit` |
 
 An initial will do for a name. Looking rich gets you robbed, but looking selfless gets you
 challenged: the computers weigh every way that the dolls could be filled, and ask who would have
 gained by each note. Boris is the readiest to lie, and Clara the least.
+
+## Taking back an answer
+
+Picked the wrong card? Type `back` when you're asked for your claim. The game says `You think again.`
+and asks for the card once more, and then goes on as if you had picked the new one first. It costs
+nothing, however often you do it. There's no short form, since `b` is Boris.
+
+Your claim seals the doll, and a sealed note and its claim never change. Nor can you change a
+challenge once you've seen the opening. So at the card, the challenge and the change of seats, the
+game says `You can't go back from here.` and asks again. On a shared terminal you go back within your
+private turn, and at the handover line `back` just gets the line again.
 
 ## Sharing a terminal
 
@@ -78,6 +89,13 @@ that it never stops with a panic is only tested.
   counts as Enter. Reading a name or a note that's spelled out, and passing each typed line on to be
   read, are only tested.
 
+**Going back**
+- A line that's read as `back` never settles a question or a handover.
+- After `back` in a turn for a doll, no claim is read until a card has been picked again. The doll
+  holds the last card that was picked, and a claim that was made after it, about that card. That
+  doll is all that the round gets from the turn, so nobody else's answers change.
+- Which lines are read as `back`, and what's printed in reply, are only tested.
+
 **Nobody peeks**
 - For each choice, a relative is given their own hand and note, the previous note and the claims so
   far, and nothing else of the round's secrets. A person is asked only for their own relative.
@@ -123,5 +141,8 @@ it play the same.
 In random games for every group of two to four people, some of whom drop out, src/onlooker.tests
 reads the screen too. It checks that secrets appear only between a handover and a wipe, and that
 each reprint repeats just what was heard. src/transcripts has example games that must match exactly.
+
+Random games for one to four people are also played again with `back` typed at every kind of
+question. They must print just the same, apart from the replies to `back` and the repeated questions.
 
 The size of a hand, the computers' judgment and the command line are only tested too.
