@@ -61,8 +61,12 @@ everyone.
 
 ## What's proved
 
-`stet prove` proves these for every deal and every choice. They hold for as long as a game runs:
-that it never stops with a panic is only tested.
+`stet prove` proves the rules below for every deal and every choice, with two limits:
+
+- They hold for as long as a game runs, so not if it's killed or crashes. That it never crashes is
+  only tested.
+- They cover what the game works out, and not the words on the screen. That it prints the right
+  cards, notes, moves, verdicts, scores and winners is only tested.
 
 **The fixed order**
 - Notes take effect from the smallest doll outward, each on what those inside it left. Only the
@@ -74,8 +78,8 @@ that it never stops with a panic is only tested.
 **One heir for each heirloom**
 - Every heirloom is in exactly one heir's gift, after every note. A relative's points for heirlooms
   are the worth of that gift, and the four add up to 100.
-- The moves that are listed between two divisions are just the heirlooms that change hands, each
-  from its old heir to its new one. That the opening lists them for the right two is only tested.
+- Given the gifts before and after a note, the game finds just the heirlooms that change hands, each
+  with its old heir and its new one. That the opening compares the right gifts is only tested.
 
 **A sealed note never changes**
 - Nothing that a round can do changes a sealed note, or the claim about it.
@@ -83,37 +87,37 @@ that it never stops with a panic is only tested.
   notes, claims and challenges that are read out and scored are those answers.
 
 **Moves**
-- A sealed note comes from its writer's hand, and a claim from their pack, which has all the notes
-  that suit their seat and no others. Nobody challenges a note that they wrote or saw.
-- A card's number seals or claims that card. Enter tells the truth or passes, and only a blank line
-  counts as Enter. Reading a name or a note that's spelled out, and passing each typed line on to be
-  read, are only tested.
+- A sealed note comes from its writer's hand, and a claim is a note that they could have been dealt
+  in that seat. Nobody challenges a note that they wrote or saw.
+- A card's number picks or claims that card. Enter tells the truth at a claim, and passes at a
+  challenge.
+- Reading what you type is otherwise only tested: which lines count as a number, a name, a note or
+  `back`, and that a mistyped claim or challenge is asked for again, and not taken for Enter.
 
 **Going back**
-- A line that's read as `back` never settles a question or a handover.
-- After `back` in a turn for a doll, no claim is read until a card has been picked again. The doll
-  holds the last card that was picked, and a claim that was made after it, about that card. That
-  doll is all that the round gets from the turn, so nobody else's answers change.
-- Which lines are read as `back`, and what's printed in reply, are only tested.
+- `back` never counts as an answer, or as your name at a handover.
+- After `back` at your claim, you can't make one until you've picked a card again. Your doll holds
+  the last card that you picked, and the claim that you made after it. Nobody else's answers change.
+- That the game then goes on, as if you had picked that card first, is only tested.
 
 **Nobody peeks**
 - For each choice, a relative is given their own hand and note, the previous note and the claims so
   far, and nothing else of the round's secrets. A person is asked only for their own relative.
-- A computer chooses from that and its dice. Those depend only on the seed and on which choice it
-  is, and are shared with no other choice, nor with the deal.
+- A computer chooses from that and some random numbers. Those depend only on the seed and on which
+  choice it is, and are shared with no other choice, nor with the deal.
 - The dolls stay shut until all four have decided on their challenges. Until then, a round announces
-  only the claims.
-- Each round is dealt from where the last one left the deck. That one hand doesn't give away another
-  is only tested.
+  only its heading, the claims, the earlier rounds' totals and who leaves.
+- Each round's deal carries on with the random numbers from where the last deal stopped. That one
+  hand doesn't give away another is only tested.
 - Until the game is over, it prints nothing but its title and welcome, the rounds, the winners and
   the players' prompts and wipes, and nothing to standard error. That those leave out the seed is
   only tested.
 
 **Sharing a terminal**
 - While two or more people play, a turn begins only after a new handover to its relative has been
-  answered with their name. However the turn ends, the wipe comes before anything else is announced,
-  anyone else is asked or the game ends. Which words count as a name, the wipe's characters and the
-  wording of a reminder are only tested.
+  answered with their name. Whether it ends with an answer, `quit` or the end of the input, the wipe
+  comes before anything else is announced, anyone else is asked or the game ends. What the wipe sends
+  to the terminal is only tested.
 - A relative's choices are their person's answers until that person answers a handover with `leave`,
   and a computer's afterward. Leaving changes no note, claim or total, nor the deck.
 - With fewer than two people, there are no handovers, wipes or reprints.
@@ -131,7 +135,6 @@ that it never stops with a panic is only tested.
 
 ## What's only tested
 
-The proofs stop where values are put into words, and don't say that those words get printed. So
 src/referee.tests has a referee that shares no code with the game, and reads what it prints. It
 follows the moves to the inheritance for all 24,000 nests of the first round's seating. In whole
 games, some with generated replies, it checks the seats, verdicts, scores and winners, and what the
