@@ -616,3 +616,11 @@ test "however often people go back, the game is the one that their last answers 
     expect played.stdout.contains(thinking_again)
   })
 }
+
+test "a slip from a to q gets the handover line again" with scenarios {
+  with_game(() => {
+    line = "Everyone else, look away. Agata, type your name, or \"leave\" to drop out.\n"
+    played = run_command("--as a,b --seed 1", input: "a\n1\n\nb\n1\n\nq\n")
+    expect played.stdout.ends_with("\n\n{line}{line}")
+  })
+}
