@@ -421,6 +421,9 @@ pub fn Game.play(edit self) {
   claim before Game.play_round(_, testator) { Int(testator) == Game.play_round.calls.size }
   claim if succeeds { Game.play_round.calls.size == Relative.all.size }
 
+  // No reply but `quit` ends a game early.
+  claim if fails { player.is_told_to_stop() }
+
   // Only a round changes the totals, and the winners are named after the last.
   claim before Game.play_round(current, _) { are_latest(current.standings, old @standings) }
   claim before Standings.finale(totals) {
@@ -438,6 +441,7 @@ pub fn Game.play(edit self) {
   for index, testator in Relative.all {
     invariant are_those_who_stayed(@people, old @people)
     invariant is_safe_to_look(old @people)
+    invariant are_latest(@standings, old @standings) and is_latest_deck(@deck, old @deck)
 
     if index > 0 and not @people.is_empty() { player.wait_to_rotate() }
     announce(narration.round_begins(testator))

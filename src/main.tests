@@ -112,7 +112,8 @@ test "whatever the player types, the game is played out by the rules unless they
   with_game(() => {
     played = run_command("--seed {seed} --as {relative.name}", input: input)
     expect played.exit_code == 0 and played.stderr == ""
-    has_quit = input.lower_ascii().has('q') and played.stdout.ends_with("the family argues on.\n")
+    has_quit =
+      input.lower_ascii().contains("quit") and played.stdout.ends_with("the family argues on.\n")
     if not has_quit { referee.check_game(played.stdout) }
   })
 }

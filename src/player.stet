@@ -9,9 +9,18 @@ import ./view { View }
 
 pub type Left = quit | input_ended
 
+// The latest reply was `quit`, or there are no more replies to be had.
+pub spec fn is_told_to_stop() -> Bool {
+  last replies.words returned ["quit"]
+    or last io.read_stdin_line returned none
+    or io.read_stdin_line failed _
+}
+
 // Repeats a question until `understand` accepts the reply. `refusal` says why it wouldn't.
 // Returns none if the player types `back`.
 fn ask_or_back<T: Owned>(question: Str, refusal: Str?, understand: fn([Text]) -> T?) -> T? {
+  claim if fails { is_told_to_stop() }
+
   loop {
     Console.print(question)
     line = io.read_stdin_line(system.no_limit) else fail Left.input_ended
