@@ -18,6 +18,7 @@
 12. A reprint tells only what the whole table has already heard.
 13. After an answer is taken back, the game goes on just as if the new answer had been given first.
 14. `back` changes only the answers of the person who types it.
+15. No reply but `quit` ends a game early.
 
 ## Other rules that a player would notice
 - Each note works on what the notes inside it left.
@@ -36,7 +37,7 @@
 - A reply that isn't understood is asked for again, and costs nothing. Only a blank line counts as Enter.
 - `back` at the claim's question takes back the card, prints `You think again.` and asks just the card's question again. It costs nothing, however often it's used, and brings no extra handover or wipe. A doll is sealed once its claim is answered.
 - At the card's question, the challenge and "Press Enter to change seats", `back` prints `You can't go back from here.` and repeats the question. It never counts as an answer.
-- `back` is read as `quit` is, in any case and with or without a full stop, but has no short form.
+- `quit` and `back` are read in any case, with or without a full stop, and have no short form.
 - A seed that the game picked is printed last: after the winners, `quit` or the end of the input. A game that's killed, as by Ctrl-C, doesn't print it.
 - `--as` takes names separated by commas, in any order, and giving it again adds more. Any beginning of a name will do, in any case, with or without spaces around it. An unknown, empty or repeated relative is a wrong option.
 - `--watch` reads no input, and overrides a valid `--as`.

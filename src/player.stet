@@ -26,7 +26,7 @@ fn ask_or_back<T: Owned>(question: Str, refusal: Str?, understand: fn([Text]) ->
     line = io.read_stdin_line(system.no_limit) else fail Left.input_ended
     reply = replies.words(line.utf8_lossy())
     match reply {
-      ["quit"] | ["q"] => fail Left.quit
+      ["quit"] => fail Left.quit
       ["back"] => return none
       ["help"] | ["?"] => Console.print("{prompts.rules()}\n")
       else => {
