@@ -625,3 +625,14 @@ test "a slip from a to q gets the handover line again" with scenarios {
     expect played.stdout.ends_with("\n\n{line}{line}")
   })
 }
+
+test "only a blank line changes seats" with scenarios {
+  (arguments, answered) =
+    each(("--as b,d --seed 1", "b\n1\n\nd\n1\n\nb\n\nd\n\n"), ("--seed 1", "1\n\n\n"))
+  with_game(() => {
+    asked = run_command(arguments, input: answered).stdout
+    expect run_command(arguments, input: "{answered}leave\nbakc\nno\n,\n").stdout
+      == asked + "Press Enter to change seats.\n".repeat(4)
+    expect run_command(arguments, input: "{answered}  \n").stdout.contains("===== Round 2")
+  })
+}
