@@ -585,16 +585,15 @@ fn detour(lines: [Str], wrong_card: Int) -> Session? {
   }
 }
 
-// Adds up to two detours at each question of a game in which nobody went back.
-fn with_detours(replies: [Text], printed: Str, edit rng: Rng) -> Session {
+// Adds a detour at each question of a game. `detour_at` is given the lines from there on.
+fn with_detours(replies: [Text], printed: Str, detour_at: fn([Str]) -> Session?) -> Session {
   lines = printed.lines()
   var session = Session {}, answered = 0
   for at, line in lines {
     session.printed.add("{line}\n")
-    extra = detour(lines[at..], 1 + rng.below(3)) else continue
-    times = rng.below(3)
-    session.printed.add(extra.printed.repeat(times))
-    session.input.add("{extra.input.repeat(times)}{replies[answered]}\n")
+    extra = detour_at(lines[at..]) else continue
+    session.printed.add(extra.printed)
+    session.input.add("{extra.input}{replies[answered]}\n")
     answered += 1
   }
 
@@ -611,7 +610,12 @@ test "however often people go back, the game is the one that their last answers 
   with_game(() => {
     arguments = "--seed {seed} --as {company}"
     direct = run_command(arguments, input: script.lines.join("\n")).stdout
-    due = with_detours(script.lines, direct, edit rng)
+    due = with_detours(script.lines, direct, lines => {
+      once = try detour(lines, 1 + rng.below(3))
+      times = rng.below(3)
+      Session { input: once.input.repeat(times), printed: once.printed.repeat(times) }
+    })
+
     played = run_command(arguments, input: due.input)
     expect played.exit_code == 0 and played.stdout == due.printed
     expect played.stdout.contains(thinking_again)
@@ -634,5 +638,78 @@ test "only a blank line changes seats" with scenarios {
     expect run_command(arguments, input: "{answered}leave\nbakc\nno\n,\n").stdout
       == asked + "Press Enter to change seats.\n".repeat(4)
     expect run_command(arguments, input: "{answered}  \n").stdout.contains("===== Round 2")
+  })
+}
+
+// `start` begins a question's last line, and `answers` has the single words that it may take.
+table Question | start: Str          | answers: Str {
+  handover     | "Everyone else, "   | "a b c d leave"
+  card         | "Which card "       | "1 2 3 reverse"
+  claiming     | "or any note, "     | "1 2 3 reverse truth"
+  challenge    | "Do you challenge " | "a b c d no nobody"
+  rotation     | "Press Enter to "   | ""
+}
+
+fn question_ending_on(line: Str) -> Question? {
+  Question.all.first_where(question => line.starts_with(question.start))
+}
+
+// What comes between a reply that isn't understood and the question's last line.
+fn Question.refusal(self) -> Str {
+  match self {
+    :handover | :rotation => ""
+    :card => "That isn't one of your cards.\n"
+    :claiming => """
+      That isn't a note that you could have written.
+      What do you claim? Press Enter for the truth, or bluff with a card's number
+
+      """
+    :challenge => "Name one relative whose note you haven't seen.\n"
+  }
+}
+
+// Returns replies that this question mustn't take: every other key, near misses of the game's
+// words, lines that only look empty, and the answers to other questions.
+fn Question.strays(self) -> List<Text> {
+  var found = List<Text>()
+  for key in '!'..='~' {
+    if key is not '?' | 'A'..='D' { found.push("{Char(key)}") }
+  }
+
+  for word in ["quit", "help", "back", "leave", "truth", "nobody"] {
+    found.append([word[..3], "{word}s", "{word} dima"])
+  }
+
+  found.append(["q.", "qu", "exit", "yes", "enter", "the", "'s", " , ", "\u{a0}", "\u{1b}[A"])
+  for other in Question.all { found.append(other.answers.words().map(word => "{word}")) }
+  found.filter(reply => not @answers.words().has(reply))
+}
+
+test "a stray reply gets its question again, and the game goes on as if it hadn't been typed"
+    with scenarios {
+  set_time_limit(120s)
+  (company, seed) = each(("d", 1), ("a,b", 2), ("a,b,c,d", 3))
+  var rng = random.new(seed)
+  script = script_for(Relative.all.filter(relative => company.has(relative.name[0])), edit rng)
+  with_game(() => {
+    arguments = "--seed {seed} --as {company}"
+    direct = run_command(arguments, input: script.lines.join("\n")).stdout
+
+    // Each kind of question gets all of its strays the first time, and a few after that.
+    var seen = Set<Question>()
+    due = with_detours(script.lines, direct, lines => {
+      question = try question_ending_on(lines[0])
+      var strays = question.strays()
+      rng.shuffle(edit strays)
+      if not seen.add(question) { strays.truncate(rng.below(4)) }
+      Session {
+        input: strays.map(stray => "{stray}\n").join(""),
+        printed: "{question.refusal()}{lines[0]}\n".repeat(strays.size),
+      }
+    })
+
+    played = run_command(arguments, input: due.input)
+    expect played.exit_code == 0 and played.stdout == due.printed
+    expect seen.size == if company == "d" { 4 } else { 5 }
   })
 }

@@ -138,7 +138,10 @@ pub fn choose_challenge(view: View, with_reminder: Bool) -> Seat? {
 
 // Gives the player time to read the opening before it scrolls away. Any reply but `back` will do.
 pub fn wait_to_rotate() {
-  claim if succeeds { is_really_answered() }
+  // Only a blank line changes seats.
+  claim if succeeds {
+    last replies.words(line) returned _ and line.trim().is_empty()
+  }
 
   Console.print("")
   _ = ask(prompts.rotation_question, none, _ => some(true))
