@@ -19,6 +19,7 @@
 13. After an answer is taken back, the game goes on just as if the new answer had been given first.
 14. `back` changes only the answers of the person who types it.
 15. No reply but `quit` ends a game early.
+16. At every question, a reply that isn't understood gets that question again, and the game goes on as if it had never been typed.
 
 ## Other rules that a player would notice
 - Each note works on what the notes inside it left.
@@ -34,7 +35,7 @@
 - Each relative may challenge one claim in a round, and decides without hearing the other challenges.
 - A liar pays each challenger 4, a wrong challenger pays the writer 2, and a lie that nobody challenges earns 3. A score can go below 0.
 - Relatives who tie for the most points share the win.
-- A reply that isn't understood is asked for again, and costs nothing. Only a blank line counts as Enter.
+- Only a blank line counts as Enter, with or without spaces.
 - `back` at the claim's question takes back the card, prints `You think again.` and asks just the card's question again. It costs nothing, however often it's used, and brings no extra handover or wipe. A doll is sealed once its claim is answered.
 - At the card's question, the challenge and "Press Enter to change seats", `back` prints `You can't go back from here.` and repeats the question. It never counts as an answer.
 - `quit` and `back` are read in any case, with or without a full stop, and have no short form.
@@ -45,7 +46,7 @@
 - While two or more people play, each has a private turn for their doll and another for their challenge, in seat order. Only that relative's name starts it. At the handover line `help`, `quit` and `leave` work too, and any other reply, even `back`, just gets the line again.
 - In a game that began with two or more people, a challenge's turn reminds its person of the note that they saw, if any, and the one that they sealed.
 - A private turn ends with a wipe of the screen and its scrollback. Then come the totals of the finished rounds, oldest relative first, this round's heading and the claims announced so far.
-- "Press Enter to change seats" is asked once for the whole table.
+- "Press Enter to change seats" is asked once for the whole table. `help`, `quit` and `back` are understood there. Any other reply but Enter, even `leave`, gets just that line again.
 - `quit`, the end of the input and input that can't be read end the game for everyone. During a private turn they wipe first, and reprint nothing. A game that's killed, as by Ctrl-C, doesn't wipe.
 - `leave` works only at the handover line, and neither shows a secret nor wipes. A computer makes that choice and that relative's later ones, and they can still win. Once one person remains there are no more handovers, wipes or reprints.
 - The exit code is 0 after a whole game or `quit`, 1 if the input ends early or can't be read, 2 for a wrong option, 101 if the output can't be written, and 141 if its pipe is closed.

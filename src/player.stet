@@ -136,7 +136,7 @@ pub fn choose_challenge(view: View, with_reminder: Bool) -> Seat? {
   }
 }
 
-// Gives the player time to read the opening before it scrolls away. Any reply but `back` will do.
+// Gives the player time to read the opening before it scrolls away.
 pub fn wait_to_rotate() {
   // Only a blank line changes seats.
   claim if succeeds {
@@ -144,5 +144,5 @@ pub fn wait_to_rotate() {
   }
 
   Console.print("")
-  _ = ask(prompts.rotation_question, none, _ => some(true))
+  _ = ask(prompts.rotation_question, none, replies.enter)
 }

@@ -111,3 +111,10 @@ pub fn handover(reply: [Text], wanted: Relative) -> Handover? {
     else => none
   }
 }
+
+pub type Enter {}
+
+// Reads the reply to a question that takes nothing but a blank line.
+pub fn enter(reply: [Text]) -> Enter? {
+  if reply.is_empty() { Enter {} } else { none }
+}
