@@ -713,3 +713,16 @@ test "a stray reply gets its question again, and the game goes on as if it hadn'
     expect seen.size == if company == "d" { 4 } else { 5 }
   })
 }
+
+test "the rules say how far back goes, at the start and after help" with scenarios {
+  ending = """
+
+    Type "help" to see this again, or "quit" to end the game. Until you make your
+    claim, "back" lets you pick another card. Claims and challenges are final.
+
+    """
+  with_game(() => {
+    printed = run_command("--seed 1", input: "help\n").stdout
+    expect printed.count("four rounds wins.\n{ending}\n") == 2
+  })
+}
