@@ -726,3 +726,14 @@ test "the rules say how far back goes, at the start and after help" with scenari
     expect printed.count("four rounds wins.\n{ending}\n") == 2
   })
 }
+
+test "the rules call an answer final if, and only if, back can't take it back" with scenarios {
+  (answer, answered) = each(("card", "1\n"), ("claim", "1\n\n"), ("challenge", "1\n\n\n"))
+  warnings = prompts.rules().split('.').filter(sentence => sentence.contains("final"))
+  is_called_final = warnings.any(sentence => sentence.lower_ascii().contains(answer))
+  with_game(() => {
+    printed = run_command("--seed 1", input: "{answered}back\n").stdout
+    expect printed.contains(no_way_back) == is_called_final
+    expect printed.contains(thinking_again) == not is_called_final
+  })
+}
