@@ -1,8 +1,5 @@
 # Notes
 
-## Open questions about the spec
-- Should `back` reach past a sealed doll? Its ticket says that it takes back "your latest answer of this round". But at the challenge that's a claim about a sealed note, which rule 3 keeps, and at "Press Enter to change seats" it's a challenge, which rule 4 forbids choosing once the dolls are open. The ticket names neither rule, so they stand, and `back` is refused at both questions.
-
 ## Rules that must always hold
 1. Notes take effect in one fixed order, from the smallest doll outward.
 2. Every heirloom ends with exactly one heir.
@@ -37,7 +34,7 @@
 - Relatives who tie for the most points share the win.
 - Only a blank line counts as Enter, with or without spaces.
 - `back` at the claim's question takes back the card, prints `You think again.` and asks just the card's question again. It costs nothing, however often it's used, and brings no extra handover or wipe. A doll is sealed once its claim is answered.
-- At the card's question, the challenge and "Press Enter to change seats", `back` prints `You can't go back from here.` and repeats the question. It never counts as an answer.
+- `back` never reaches past a sealed doll. At the card's question, the challenge and "Press Enter to change seats", it prints `You can't go back from here.` and repeats the question. It never counts as an answer.
 - `quit` and `back` are read in any case, with or without a full stop, and have no short form.
 - A seed that the game picked is printed last: after the winners, `quit` or the end of the input. A game that's killed, as by Ctrl-C, doesn't print it.
 - `--as` takes names separated by commas, in any order, and giving it again adds more. Any beginning of a name will do, in any case, with or without spaces around it. An unknown, empty or repeated relative is a wrong option.

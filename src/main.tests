@@ -68,7 +68,7 @@ test "--watch overrides a valid --as" with scenarios {
 test "those who share the terminal are welcomed, oldest first" with scenarios {
   with_game(() => {
     printed = run_command("--as 'D, b' --as Agata", input: "quit\n").stdout
-    expect printed.contains("to leave.\n\nAgata, Boris and Dima share this terminal.\n\n=====")
+    expect printed.contains("are final.\n\nAgata, Boris and Dima share this terminal.\n\n=====")
   })
 }
 

@@ -36,7 +36,8 @@ pub fn rules() -> Text {
     A liar pays each challenger {liar_pays}, a wrong challenger pays the writer {accuser_pays}, and a lie
     that nobody challenges earns {bluff_bonus}. The most points after four rounds wins.
 
-    Type "help" to see this again, "back" to change an answer, or "quit" to leave.
+    Type "help" to see this again, or "quit" to end the game. Until you make your
+    claim, "back" lets you pick another card. Claims and challenges are final.
     """
 }
 

@@ -18,7 +18,8 @@ Before the opening, you may challenge one claim about a note you haven't seen.
 A liar pays each challenger 4, a wrong challenger pays the writer 2, and a lie
 that nobody challenges earns 3. The most points after four rounds wins.
 
-Type "help" to see this again, "back" to change an answer, or "quit" to leave.
+Type "help" to see this again, or "quit" to end the game. Until you make your
+claim, "back" lets you pick another card. Claims and challenges are final.
 
 Agata, Boris, Clara and Dima share this terminal.
 
