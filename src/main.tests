@@ -737,3 +737,11 @@ test "the rules call an answer final if, and only if, back can't take it back" w
     expect printed.contains(thinking_again) == not is_called_final
   })
 }
+
+test "pass at a challenge does just what Enter does" with scenarios {
+  reply = each("pass", " Pass. ")
+  with_game(() => {
+    expect run_command("--seed 1", input: "1\n\n{reply}\nquit\n")
+      == run_command("--seed 1", input: "1\n\n\nquit\n")
+  })
+}
