@@ -1,3 +1,4 @@
+import ./replies { words }
 import ./view { Hand }
 
 // Clara has caught Boris in a lie.
@@ -49,4 +50,22 @@ test "only the writers of unseen notes are offered for a challenge" {
 
 test "the rules price each gift" {
   expect rules().contains("2nd heir  29  piano 16, violin 11, spoon 2\n")
+}
+
+// Checks that a question takes each reply that it quotes, and its own word for what Enter does.
+fn check_offers<T: Owned + Equal>(question: Str, understand: fn([Text]) -> T?) {
+  for at, part in question.split('"').list() {
+    if at % 2 == 1 { expect understand(words(part)) is not none }
+  }
+
+  offer = question.cut_text("Enter ").1 else return
+  word = offer.cut(',').0.words().last() else panic("no word for Enter")
+  expect understand(words(word)) == understand([])
+}
+
+test "a question with a choice understands the replies that it offers" {
+  view = View { ..clara, testator: each(Relative.all), seat: each(seats) }
+  check_offers(handover_question(view.me()), reply => replies.handover(reply, view.me()))
+  check_offers(claim_question(view), reply => replies.claimed(reply, view, :reversal))
+  check_offers(challenge_question(view), reply => replies.challenge(reply, view))
 }
