@@ -35,7 +35,8 @@
 - Only a blank line counts as Enter, with or without spaces.
 - `back` at the claim's question takes back the card, prints `You think again.` and asks just the card's question again. It costs nothing, however often it's used, and brings no extra handover or wipe. A doll is sealed once its claim is answered.
 - `back` never reaches past a sealed doll. At the card's question, the challenge and "Press Enter to change seats", it prints `You can't go back from here.` and repeats the question. It never counts as an answer.
-- `quit` and `back` are read in any case, with or without a full stop, and have no short form.
+- At a challenge, `pass` does just what Enter does. No other question understands it.
+- `quit`, `back` and `pass` are read in any case, with or without a full stop, and have no short form.
 - A seed that the game picked is printed last: after the winners, `quit` or the end of the input. A game that's killed, as by Ctrl-C, doesn't print it.
 - `--as` takes names separated by commas, in any order, and giving it again adds more. Any beginning of a name will do, in any case, with or without spaces around it. An unknown, empty or repeated relative is a wrong option.
 - `--watch` reads no input, and overrides a valid `--as`.

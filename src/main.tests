@@ -646,7 +646,7 @@ table Question | start: Str          | answers: Str {
   handover     | "Everyone else, "   | "a b c d leave"
   card         | "Which card "       | "1 2 3 reverse"
   claiming     | "or any note, "     | "1 2 3 reverse truth"
-  challenge    | "Do you challenge " | "a b c d no nobody"
+  challenge    | "Do you challenge " | "a b c d pass no nobody"
   rotation     | "Press Enter to "   | ""
 }
 
@@ -676,7 +676,7 @@ fn Question.strays(self) -> List<Text> {
     if key is not '?' | 'A'..='D' { found.push("{Char(key)}") }
   }
 
-  for word in ["quit", "help", "back", "leave", "truth", "nobody"] {
+  for word in ["quit", "help", "back", "leave", "truth", "pass", "nobody"] {
     found.append([word[..3], "{word}s", "{word} dima"])
   }
 

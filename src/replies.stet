@@ -89,7 +89,7 @@ pub fn challenge(reply: [Text], view: View) -> Challenge? {
     (result == Challenge.against(seat)) == (is_named and scoring.may_challenge(view.seat, seat))
   }
 
-  if reply is [] | ["no"] | ["nobody"] { return :nobody }
+  if reply is [] | ["pass"] | ["no"] | ["nobody"] { return :nobody }
 
   [word] = reply else return none
   accused = try relative(word)
