@@ -381,6 +381,13 @@ test "the owner's example games are printed exactly" with scenarios {
     ("back_in_a_private_turn", "--as boris,clara --seed 77", 0),
     ("input_ends_after_back", "--as agata,dima --seed 4", 1),
     ("back_in_every_round", "--as clara --seed 31", 0),
+    ("q_at_a_handover", "--as a,b --seed 1", 0),
+    ("q_at_every_question", "--seed 6", 0),
+    ("leave_at_the_change_of_seats", "--as b,d --seed 1", 0),
+    ("strays_at_the_change_of_seats", "--as clara --seed 8", 1),
+    ("help_then_back_then_pass", "--seed 1", 0),
+    ("pass_on_a_shared_terminal", "--as agata,clara --seed 15", 0),
+    ("strays_in_every_round", "--as boris --seed 40", 0),
   )
   with_game(() => {
     played = run_command(arguments, input: transcript("{name}.in"))

@@ -1,0 +1,6 @@
+help
+1
+
+back
+pass
+Quit.

@@ -1,0 +1,15 @@
+b
+1
+
+d
+1
+
+b
+
+d
+
+leave
+b
+
+leave
+quit

@@ -1,0 +1,13 @@
+a
+1
+
+b
+1
+
+q
+a
+q
+d
+b
+
+quit

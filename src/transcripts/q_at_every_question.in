@@ -1,0 +1,12 @@
+q
+Q
+2
+q.
+qu
+1
+q
+a
+q
+
+q
+quit
