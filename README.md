@@ -24,9 +24,15 @@ If it picked the seed, it prints that at the end, since the seed gives away ever
 |-|-|
 | your name, on a shared terminal | your name, or `leave` |
 | a card | `1`, `2` or `3` |
-| a claim | Enter for the truth, a card's number, or a note such as `will b c a d`, `swap boris clara`, `halve agata` or `reverse`; or `back` to pick your card again |
-| a challenge | a name, or Enter to pass |
-| anything | `help` or `quit` |
+| a claim | Enter or `truth` for the truth, a card's number, or a note such as `will b c a d`, `swap boris clara`, `halve agata` or `reverse`; or `back` to pick your card again |
+| a challenge | a name; or Enter, `pass`, `no` or `nobody` to pass |
+| a change of seats | Enter |
+| anything | `help` or `?` for the rules, or `quit` to end the game |
+
+A reply that isn't understood just gets the question again.
+
+An opening prints about 40 lines at once, and sometimes over 50. On a shorter terminal, scroll back
+to read it before changing seats.
 
 An initial will do for a name. Looking rich gets you robbed, but looking selfless gets you
 challenged: the computers weigh every way that the dolls could be filled, and ask who would have
@@ -53,7 +59,8 @@ their challenge, which reminds them of the notes that they saw and sealed. A tur
 
 After your last answer, the game wipes the screen and its scrollback, and reprints the totals and
 this round's claims. **A terminal may ignore the wipe,** or keep its scrollback, so try yours before
-you trust it. Nor is a turn wiped from a file or a log, or if Ctrl-C kills the game.
+you trust it. Nor is a turn wiped from a file or a log. Ctrl-Z in a private turn leaves its secrets
+on the screen, as Ctrl-C does.
 
 Type `leave` at that line, and a computer takes over your relative, with their note, claim and
 points. Once one person remains, there are no more handovers or wipes. `quit` ends the game for
