@@ -37,3 +37,14 @@ printf '2\n\n\nquit\n' | "$PROGRAM" --seed 7 > direct
 } | "$PROGRAM" --seed 7 > wavering
 test "$(grep -c 'You think again' wavering)" = 100000
 test "$(sed -n '/^Dima seals/,$p' wavering)" = "$(sed -n '/^Dima seals/,$p' direct)"
+
+# Neither a huge line, one that isn't UTF-8 nor any number of slips changes seats or ends the game.
+{
+  printf '2\n\npass\n'
+  head -c 1000000 /dev/zero | tr '\0' ,
+  printf '\n\377\376\n'
+  yes q | head -n 100000
+  printf 'quit\n'
+} | "$PROGRAM" --seed 7 > slipping
+test "$(grep -c 'Press Enter to change seats' slipping)" = 100003
+test "$(uniq slipping)" = "$(uniq direct)"
