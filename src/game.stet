@@ -223,6 +223,7 @@ fn Game.seal_dolls(edit self, edit round: Round) {
   proved require round.sealed().is_empty()
   claim if succeeds { are_as_chosen(round.sealed()) }
   claim if succeeds { are_claims_announced() }
+  claim if fails { player.is_told_to_stop() }
   claim are_those_who_stayed(@people, old @people)
   claim not is_still_shared(old @people) or are_dolls_wiped()
 
@@ -242,6 +243,7 @@ fn Game.seal_dolls(edit self, edit round: Round) {
 fn Game.gather_challenges(edit self, round: Round) -> Challenges {
   claim if succeeds { are_as_made(result) }
   claim if succeeds { scoring.are_allowed(result) }
+  claim if fails { player.is_told_to_stop() }
   claim are_those_who_stayed(@people, old @people)
   claim not is_still_shared(old @people) or are_challenges_wiped()
 
@@ -353,6 +355,9 @@ fn Game.play_round(edit self, testator: Relative) {
         == @standings.total(relative) - (old @standings).total(relative)
     }
   }
+
+  // No reply but `quit` cuts a round short.
+  claim if fails { player.is_told_to_stop() }
 
   // Nothing else is printed, apart from the player's own questions.
   claim before announce(text) { is_about_a_round(text) }

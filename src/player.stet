@@ -55,6 +55,7 @@ pub fn hand_over(relative: Relative) -> Handover {
   }
 
   claim if succeeds { is_really_answered() }
+  claim if fails { is_told_to_stop() }
 
   Console.print("")
   question = prompts.handover_question(relative)
@@ -92,6 +93,7 @@ pub fn choose_doll(view: View) -> Doll {
   }
 
   claim if succeeds { is_really_answered() }
+  claim if fails { is_told_to_stop() }
 
   claim before prompts.turn(shown) { shown == view and not prompts.turn called }
 
@@ -121,6 +123,7 @@ pub fn choose_challenge(view: View, with_reminder: Bool) -> Seat? {
   }
 
   claim if succeeds { is_really_answered() }
+  claim if fails { is_told_to_stop() }
   claim before prompts.reminder(shown) { shown == view }
 
   Console.print("")
@@ -142,6 +145,8 @@ pub fn wait_to_rotate() {
   claim if succeeds {
     last replies.words(line) returned _ and line.trim().is_empty()
   }
+
+  claim if fails { is_told_to_stop() }
 
   Console.print("")
   _ = ask(prompts.rotation_question, none, replies.enter)
