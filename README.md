@@ -98,8 +98,11 @@ everyone.
   in that seat. Nobody challenges a note that they wrote or saw.
 - A card's number picks or claims that card. Enter tells the truth at a claim, and passes at a
   challenge.
-- Reading what you type is otherwise only tested: which lines count as a number, a name, a note or
-  `back`, and that a mistyped claim or challenge is asked for again, and not taken for Enter.
+- Nothing but a blank line counts as Enter at the change of seats.
+- No reply but `quit` ends a game early. Otherwise only input that ends or can't be read does.
+- Reading what you type is otherwise only tested: which lines count as a number, a name, a note,
+  `pass`, `back` or `quit`, and that a mistyped claim or challenge is asked for again, and not taken
+  for Enter.
 
 **Going back**
 - `back` never counts as an answer, or as your name at a handover.
@@ -154,5 +157,10 @@ each reprint repeats just what was heard. src/transcripts has example games that
 
 Random games for one to four people are also played again with `back` typed at every kind of
 question. They must print just the same, apart from the replies to `back` and the repeated questions.
+
+Other games are played again with stray replies at every kind of question: single keys, near misses
+and the answers to other questions. Those too must change nothing but the refusals and repeated
+questions. Tests also check that a question with a choice takes the replies that it offers, and that
+the rules call final just the answers that `back` can't take back.
 
 The size of a hand, the computers' judgment and the command line are only tested too.
