@@ -50,6 +50,14 @@ test "a wrong --as is named and refused, even with --watch" with scenarios {
   })
 }
 
+test "an unknown relative or a seed that's too large is named and refused" with scenarios {
+  (option, value) = each(("--as", "igor"), ("--seed", "18446744073709551616"))
+  with_game(() => {
+    refused = run_command("{option} {value}")
+    expect refused.exit_code == 2 and refused.stdout == "" and refused.stderr.contains(option)
+  })
+}
+
 test "--help explains sharing, and its limit" with scenarios {
   with_game(() => {
     help = run_command("--help").stdout
@@ -388,6 +396,11 @@ test "the owner's example games are printed exactly" with scenarios {
     ("help_then_back_then_pass", "--seed 1", 0),
     ("pass_on_a_shared_terminal", "--as agata,clara --seed 15", 0),
     ("strays_in_every_round", "--as boris --seed 40", 0),
+    ("watch_ends_in_a_tie", "--watch --as a,b --seed 140", 0),
+    ("notes_spelled_out", "--as a,b,c,d --seed 1", 0),
+    ("largest_seed_with_crlf", "--as b --seed 18446744073709551615", 0),
+    ("commas_and_filler_words", "--seed 3", 0),
+    ("leave_at_a_challenge", "--as a,b --seed 1", 0),
   )
   with_game(() => {
     played = run_command(arguments, input: transcript("{name}.in"))

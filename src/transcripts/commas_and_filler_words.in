@@ -1,0 +1,7 @@
+the
+1,
+the truth
+to pass
+and
+
+quit,

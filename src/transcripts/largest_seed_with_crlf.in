@@ -1,0 +1,5 @@
+2
+swap d with a
+
+
+quit
