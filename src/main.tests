@@ -4,6 +4,7 @@ import server/scenarios { becomes_true, run_command, start_command }
 import ./notes { Note }
 import ./onlooker
 import ./referee
+import ./scenes/screen { Question, no_way_back, question_ending_on, thinking_again, wipe }
 import ./wording
 
 fn with_game(scene: fn()) { scenarios.run(main, autostart: false, scene) }
@@ -149,9 +150,9 @@ test "mistakes and calls for help don't change the game" with scenarios {
   with_game(() => {
     clean = run_command("--seed 4", input: "1\n\n\nquit\n").stdout
     clumsy = run_command("--seed 4", input: "\n9\nhelp\n1\nhalve dima\n\nclara\n\nquit\n").stdout
-    expect clumsy.count("That isn't one of your cards.") == 2
-    expect clumsy.count("That isn't a note that you could have written.") == 1
-    expect clumsy.count("Name one relative whose note you haven't seen.") == 1
+    expect clumsy.count(Question.card.refusal()) == 2
+    expect clumsy.count(Question.claiming.refusal()) == 1
+    expect clumsy.count(Question.challenge.refusal()) == 1
     expect clumsy.count(prompts.rules()) == 2
     expect clean.contains("The dolls are opened")
     expect clumsy.cut_text("The dolls are opened").1 == clean.cut_text("The dolls are opened").1
@@ -161,7 +162,7 @@ test "mistakes and calls for help don't change the game" with scenarios {
 test "a question is printed whole before the game waits, and the player can quit" with scenarios {
   with_game(() => {
     process = start_command("")
-    expect becomes_true(1s, () => process.stdout().ends_with("from 1 to 3.\n"))
+    expect becomes_true(1s, () => process.stdout().ends_with(Question.card.last_line()))
     process.type_text("quit\n")
     expect process.wait_for_exit(1s) == 0
   })
@@ -198,7 +199,7 @@ test "no number that the player is shown lets a second copy deal their game" wit
   set_time_limit(120s)
   with_game(() => {
     process = start_command("--as agata")
-    expect becomes_true(1s, () => process.stdout().ends_with("from 1 to 3.\n"))
+    expect becomes_true(1s, () => process.stdout().ends_with(Question.card.last_line()))
     shown = process.stdout()
     for number in Set.of(numbers(shown)) {
       second_copy = run_command("--as agata --seed {number}", input: "quit\n")
@@ -299,7 +300,7 @@ test "a game for one has nothing that's meant for sharing" with scenarios {
 
 test "only the relative's own name starts a private turn" with scenarios {
   with_game(() => {
-    line = "Everyone else, look away. Clara, type your name, or \"leave\" to drop out.\n"
+    line = Question.handover.last_line("Clara")
     process = start_command("--as clara,dima --seed 7")
     process.type_text("\ndima\n1\nclara dima\n")
     expect becomes_true(1s, () => process.stdout().ends_with("gift.\"\n\n{line.repeat(5)}"))
@@ -329,8 +330,6 @@ fn lines_of_play(printed: Str) -> List<Str> {
   rounds.lines().filter(line => not line.is_empty() and not marks.any(mark => line.contains(mark)))
 }
 
-const wipe = "\u{1b}[H\u{1b}[2J\u{1b}[3J\n"
-
 // Seals two dolls, and makes two challenges, in the first round of Agata and Boris.
 const two_turns_each: List<Text> = ["a", "1", "", "b", "1", "", "a", "", "b", ""]
 
@@ -342,7 +341,7 @@ test "a game that ends during a private turn wipes first, and reprints nothing" 
   with_game(() => {
     played = run_command("--as a,b --seed 1", input: input)
     expect played.exit_code == exit_code and played.stdout.ends_with(farewell)
-    expect played.stdout.ends_with("{wipe}{farewell}") == (answered is 1 | 2 | 4 | 5 | 7 | 9)
+    expect played.stdout.ends_with("{wipe}\n{farewell}") == (answered is 1 | 2 | 4 | 5 | 7 | 9)
   })
 }
 
@@ -350,7 +349,7 @@ test "a wipe is followed by the totals, the heading and the claims, with the new
     with scenarios {
   with_game(() => {
     printed = run_command("--as b,c --seed 7", input: "b\n3\nreverse\n").stdout
-    expect printed.cut_text(wipe).1 == """
+    expect printed.cut_text("{wipe}\n").1 == """
       Totals: Agata 0, Boris 0, Clara 0, Dima 0.
 
       ===== Round 1 of 4: Agata, then Boris, then Clara, then Dima =====
@@ -361,8 +360,7 @@ test "a wipe is followed by the totals, the heading and the claims, with the new
       Boris seals the second doll.
           "My note says to reverse the note within."
 
-      Everyone else, look away. Clara, type your name, or "leave" to drop out.
-
+      {Question.handover.last_line("Clara")}
       """
   })
 }
@@ -522,17 +520,14 @@ test "a seed deals a relative the same cards, whoever else plays" with scenarios
   })
 }
 
-const card_question = "Which card do you seal? Type a number from 1 to 3.\n"
-const thinking_again = "You think again.\n"
-const no_way_back = "You can't go back from here.\n"
-
 test "back at the claim asks just for the card again, and the new card is the truth"
     with scenarios {
   (back, first_card) = (each("back", "BACK", " Back. "), each(1, 2))
   with_game(() => {
     input = "{first_card}\n{back}\n2\n\n\nquit\n"
     printed = run_command("--as boris --seed 77", input: input).stdout
-    expect printed.contains("or \"reverse\".\n{thinking_again}{card_question}What do you claim?")
+    asked_again = "{Question.card.last_line()}{Question.claiming.lead_in()}"
+    expect printed.contains("or \"reverse\".\n{thinking_again}{asked_again}")
     expect moves_of(:boris, printed) == Moves {
       note: "((o)) Boris wrote: swap Agata and Dima.",
       claimed: "    \"My note says to swap Agata and Dima.\"",
@@ -544,10 +539,10 @@ test "back at the claim asks just for the card again, and the new card is the tr
 test "back is refused at a round's first question, after the sealing and after the opening"
     with scenarios {
   (answered, question) = each(
-    ("", card_question),
-    ("1\n\n", "Do you challenge Agata or Boris? Type a name, or press Enter to pass.\n"),
-    ("1\n\nb\n", "Press Enter to change seats.\n"),
-    (quiet_round, card_question),
+    ("", Question.card.last_line()),
+    ("1\n\n", Question.challenge.last_line("Agata or Boris")),
+    ("1\n\nb\n", Question.rotation.last_line()),
+    (quiet_round, Question.card.last_line()),
   )
   with_game(() => {
     asked = run_command("--seed 9", input: answered).stdout
@@ -561,11 +556,12 @@ test "on a shared terminal, back reaches neither a name nor an earlier turn" wit
   input = two_turns_each[..answered].map(line => "{line}\n").join("")
   with_game(() => {
     asked = run_command("--as a,b --seed 1", input: input).stdout
-    (shown, ending) = (asked.trim_suffix(wipe), if asked.ends_with(wipe) { wipe } else { "" })
+    shown = asked.trim_suffix("{wipe}\n")
+    ending = asked[shown.size..]
     question = "{shown.lines().last() else panic("no question")}\n"
     response = match answered {
       0 | 3 | 6 | 8 => question
-      2 | 5 => "{thinking_again}{card_question}"
+      2 | 5 => "{thinking_again}{Question.card.last_line()}"
       else => "{no_way_back}{question}"
     }
 
@@ -585,33 +581,37 @@ test "back has no short form, and takes no number" with scenarios {
 data Session { input: Text = "", printed: Text = "" }
 
 // Returns what to type at the question that ends on the first of these lines, so as to come back to
-// it, and what that should print. Returns none if no question ends there.
-fn detour(lines: [Str], wrong_card: Int) -> Session? {
-  question = "{lines[0]}\n"
-  match lines[0].words().list() {
-    ["Everyone", "else,", ..] => Session { input: "back\n", printed: question }
-    ["Do", "you", "challenge", ..] | ["Press", "Enter", ..] => {
-      Session { input: "back\n", printed: "{no_way_back}{question}" }
-    }
-    ["Which", "card", ..] => {
-      at = lines.find_where(line => line.starts_with("What do you claim?")) else panic("no claim")
+// it, and what that should print.
+fn detour(question: Question, lines: [Str], wrong_card: Int) -> Session {
+  asked = "{lines[0]}\n"
+  match question {
+    :handover => Session { input: "back\n", printed: asked }
+    :challenge | :rotation => Session { input: "back\n", printed: "{no_way_back}{asked}" }
+    :card => {
+      claim_line = lines.first_where(line => question_ending_on(line) is some(:claiming))
+        else panic("no claim")
+      claim_question = "{Question.claiming.lead_in()}{claim_line}\n"
       Session {
         input: "{wrong_card}\nback\nback\n",
-        printed: "{lines[at]}\n{lines[at + 1]}\n{thinking_again}{question}{no_way_back}{question}",
+        printed: "{claim_question}{thinking_again}{asked}{no_way_back}{asked}",
       }
     }
-    ["or", "any", "note,", ..] => Session {}  // The card's detour goes back from here.
-    else => none
+    :claiming => Session {}  // The card's detour goes back from here.
   }
 }
 
 // Adds a detour at each question of a game. `detour_at` is given the lines from there on.
-fn with_detours(replies: [Text], printed: Str, detour_at: fn([Str]) -> Session?) -> Session {
+fn with_detours(
+  replies: [Text],
+  printed: Str,
+  detour_at: fn(Question, [Str]) -> Session,
+) -> Session {
   lines = printed.lines()
   var session = Session {}, answered = 0
   for at, line in lines {
     session.printed.add("{line}\n")
-    extra = detour_at(lines[at..]) else continue
+    question = question_ending_on(line) else continue
+    extra = detour_at(question, lines[at..])
     session.printed.add(extra.printed)
     session.input.add("{extra.input}{replies[answered]}\n")
     answered += 1
@@ -630,8 +630,8 @@ test "however often people go back, the game is the one that their last answers 
   with_game(() => {
     arguments = "--seed {seed} --as {company}"
     direct = run_command(arguments, input: script.lines.join("\n")).stdout
-    due = with_detours(script.lines, direct, lines => {
-      once = try detour(lines, 1 + rng.below(3))
+    due = with_detours(script.lines, direct, (question, lines) => {
+      once = detour(question, lines, 1 + rng.below(3))
       times = rng.below(3)
       Session { input: once.input.repeat(times), printed: once.printed.repeat(times) }
     })
@@ -644,7 +644,7 @@ test "however often people go back, the game is the one that their last answers 
 
 test "a slip from a to q gets the handover line again" with scenarios {
   with_game(() => {
-    line = "Everyone else, look away. Agata, type your name, or \"leave\" to drop out.\n"
+    line = Question.handover.last_line("Agata")
     played = run_command("--as a,b --seed 1", input: "a\n1\n\nb\n1\n\nq\n")
     expect played.stdout.ends_with("\n\n{line}{line}")
   })
@@ -656,41 +656,23 @@ test "only a blank line changes seats" with scenarios {
   with_game(() => {
     asked = run_command(arguments, input: answered).stdout
     expect run_command(arguments, input: "{answered}leave\nbakc\nno\n,\n").stdout
-      == asked + "Press Enter to change seats.\n".repeat(4)
+      == asked + Question.rotation.last_line().repeat(4)
     expect run_command(arguments, input: "{answered}  \n").stdout.contains("===== Round 2")
   })
 }
 
-// `start` begins a question's last line, and `answers` has the single words that it may take.
-table Question | start: Str          | answers: Str {
-  handover     | "Everyone else, "   | "a b c d leave"
-  card         | "Which card "       | "1 2 3 reverse"
-  claiming     | "or any note, "     | "1 2 3 reverse truth"
-  challenge    | "Do you challenge " | "a b c d pass no nobody"
-  rotation     | "Press Enter to "   | ""
-}
-
-fn question_ending_on(line: Str) -> Question? {
-  Question.all.first_where(question => line.starts_with(question.start))
-}
-
-// What comes between a reply that isn't understood and the question's last line.
-fn Question.refusal(self) -> Str {
-  match self {
-    :handover | :rotation => ""
-    :card => "That isn't one of your cards.\n"
-    :claiming => """
-      That isn't a note that you could have written.
-      What do you claim? Press Enter for the truth, or bluff with a card's number
-
-      """
-    :challenge => "Name one relative whose note you haven't seen.\n"
-  }
+// The single words that a question may take.
+table answers_to(question: Question) -> Str {
+  :handover  => "a b c d leave"
+  :card      => "1 2 3 reverse"
+  :claiming  => "1 2 3 reverse truth"
+  :challenge => "a b c d pass no nobody"
+  :rotation  => ""
 }
 
 // Returns replies that this question mustn't take: every other key, near misses of the game's
 // words, lines that only look empty, and the answers to other questions.
-fn Question.strays(self) -> List<Text> {
+fn strays_at(question: Question) -> List<Text> {
   var found = List<Text>()
   for key in '!'..='~' {
     if key is not '?' | 'A'..='D' { found.push("{Char(key)}") }
@@ -701,8 +683,11 @@ fn Question.strays(self) -> List<Text> {
   }
 
   found.append(["q.", "qu", "exit", "yes", "enter", "the", "'s", " , ", "\u{a0}", "\u{1b}[A"])
-  for other in Question.all { found.append(other.answers.words().map(word => "{word}")) }
-  found.filter(reply => not @answers.words().has(reply))
+  for other in Question.all {
+    found.append(answers_to(other).words().map(word => "{word}"))
+  }
+
+  found.filter(reply => not answers_to(question).words().has(reply))
 }
 
 test "a stray reply gets its question again, and the game goes on as if it hadn't been typed"
@@ -717,14 +702,13 @@ test "a stray reply gets its question again, and the game goes on as if it hadn'
 
     // Each kind of question gets all of its strays the first time, and a few after that.
     var seen = Set<Question>()
-    due = with_detours(script.lines, direct, lines => {
-      question = try question_ending_on(lines[0])
-      var strays = question.strays()
+    due = with_detours(script.lines, direct, (question, lines) => {
+      var strays = strays_at(question)
       rng.shuffle(edit strays)
       if not seen.add(question) { strays.truncate(rng.below(4)) }
       Session {
         input: strays.map(stray => "{stray}\n").join(""),
-        printed: "{question.refusal()}{lines[0]}\n".repeat(strays.size),
+        printed: "{question.refusal()}{question.lead_in()}{lines[0]}\n".repeat(strays.size),
       }
     })
 

@@ -1,8 +1,8 @@
 // Watches a shared terminal for anything that the whole table shouldn't see. Like the referee, it
 // goes only by what's printed, and imports none of the game's code.
+import ./scenes/screen { wipe }
 
 const family: List<Text> = ["Agata", "Boris", "Clara", "Dima"]
-const wipe = "\u{1b}[H\u{1b}[2J\u{1b}[3J"
 
 type Onlooker {
   people: Set<Text>,
