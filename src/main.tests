@@ -1,10 +1,11 @@
 // These tests run the real main on a simulated machine.
-import random { Rng }
+import random
 import server/scenarios { becomes_true, run_command, start_command }
 import ./notes { Note }
 import ./onlooker
 import ./referee
 import ./scenes/screen { Question, no_way_back, question_ending_on, thinking_again, wipe }
+import ./scenes/scripted { Answers, Detour, Script }
 import ./wording
 
 fn with_game(scene: fn()) { scenarios.run(main, autostart: false, scene) }
@@ -408,49 +409,6 @@ test "the owner's example games are printed exactly" with scenarios {
   })
 }
 
-// What a person answered in one round, as far as they got. Cards go by their numbers.
-data Answers { doll: (Int, Int)? = none, challenge: Text? = none }
-
-// The lines that some people type in a whole game, and what each means by them.
-data Script { lines: List<Text> = [], answers: Map<(Int, Relative), Answers> = Map() }
-
-// Makes random moves, with mistakes at the handovers and people who drop out.
-fn script_for(starters: [Relative], edit rng: Rng) -> Script {
-  var script = Script {}, people = Set.of(starters)
-  for round in 0..4 {
-    for turn in 0..8 {
-      (seat, relative) = (turn % 4, Relative.all[(round + turn) % 4])
-      if not people.has(relative) { continue }
-      if people.size > 1 {
-        neighbor = Relative.all[(Int(relative) + 1) % 4]
-        script.lines.push(["", "1", neighbor.name][rng.below(3)])
-        is_leaving = rng.below(10) == 0
-        script.lines.push(if is_leaving { "leave" } else { relative.name })
-        if is_leaving {
-          people.swap_remove(relative)
-          continue
-        }
-      }
-
-      edit answers = script.answers.get_or_insert((round, relative), Answers {})
-      if turn < 4 {
-        (card, claimed) = (1 + rng.below(3), 1 + rng.below(3))
-        script.lines.append(["leave", "{card}", "{claimed}"])  // It's too late to leave here.
-        answers.doll = (card, claimed)
-      } else {
-        unseen = Relative.all[(Int(relative) + 1 + rng.below(2)) % 4]
-        accused = if rng.below(3) == 0 { "" } else { unseen.title }
-        script.lines.push(accused)
-        answers.challenge = accused
-      }
-    }
-
-    script.lines.push("")
-  }
-
-  script
-}
-
 // Checks that a relative's moves in a round are their person's answers.
 fn check_answers(relative: Relative, answers: Answers, printed: Str) {
   moves = moves_of(relative, printed)
@@ -473,22 +431,23 @@ fn check_answers(relative: Relative, answers: Answers, printed: Str) {
 test "any two to four people keep their secrets and make their own moves until they leave"
     with scenarios {
   set_time_limit(120s)
-  company = each("ab", "ac", "ad", "bc", "bd", "cd", "abc", "abd", "acd", "bcd", "abcd")
-  seed = each(1..=5) * 1000 + company.bytes.sum(initial => Int(initial))
-  people = Relative.all.filter(relative => company.has(relative.name[0]))
-  var rng = random.new(seed)
-  script = script_for(people, edit rng)
+  companies = [
+    "a,b", "a,c", "a,d", "b,c", "b,d", "c,d", "a,b,c", "a,b,d", "a,c,d", "b,c,d", "a,b,c,d",
+  ]
+
+  // Each company plays five games, and no two have the same deal.
+  seed = each(0..5 * companies.size)
+  script = Script(companies[seed % companies.size], seed)
   with_game(() => {
-    arguments = "--seed {seed} --as {people.map(relative => relative.name).join(",")}"
-    played = run_command(arguments, input: script.lines.join("\n"))
+    played = script.play()
     expect played.exit_code == 0 and played.stderr == ""
-    onlooker.check_game(played.stdout, people.map(relative => "{relative.title}"))
+    onlooker.check_game(played.stdout, script.starters.map(relative => "{relative.title}"))
 
     printed = without_reprinted_headings(played.stdout)
     referee.check_game(printed)
     for round, text in printed.split_text("===== Round ").list()[1..] {
       for relative in Relative.all {
-        check_answers(relative, script.answers.get((round, relative)) else Answers {}, text)
+        check_answers(relative, script.answers_of(relative, round), text)
       }
     }
   })
@@ -578,67 +537,40 @@ test "back has no short form, and takes no number" with scenarios {
   })
 }
 
-data Session { input: Text = "", printed: Text = "" }
-
 // Returns what to type at the question that ends on the first of these lines, so as to come back to
 // it, and what that should print.
-fn detour(question: Question, lines: [Str], wrong_card: Int) -> Session {
+fn detour(question: Question, lines: [Str], wrong_card: Int) -> Detour {
   asked = "{lines[0]}\n"
   match question {
-    :handover => Session { input: "back\n", printed: asked }
-    :challenge | :rotation => Session { input: "back\n", printed: "{no_way_back}{asked}" }
+    :handover => Detour { input: "back\n", printed: asked }
+    :challenge | :rotation => Detour { input: "back\n", printed: "{no_way_back}{asked}" }
     :card => {
       claim_line = lines.first_where(line => question_ending_on(line) is some(:claiming))
         else panic("no claim")
       claim_question = "{Question.claiming.lead_in()}{claim_line}\n"
-      Session {
+      Detour {
         input: "{wrong_card}\nback\nback\n",
         printed: "{claim_question}{thinking_again}{asked}{no_way_back}{asked}",
       }
     }
-    :claiming => Session {}  // The card's detour goes back from here.
+    :claiming => Detour {}  // The card's detour goes back from here.
   }
-}
-
-// Adds a detour at each question of a game. `detour_at` is given the lines from there on.
-fn with_detours(
-  replies: [Text],
-  printed: Str,
-  detour_at: fn(Question, [Str]) -> Session,
-) -> Session {
-  lines = printed.lines()
-  var session = Session {}, answered = 0
-  for at, line in lines {
-    session.printed.add("{line}\n")
-    question = question_ending_on(line) else continue
-    extra = detour_at(question, lines[at..])
-    session.printed.add(extra.printed)
-    session.input.add("{extra.input}{replies[answered]}\n")
-    answered += 1
-  }
-
-  session
 }
 
 test "however often people go back, the game is the one that their last answers would have given"
     with scenarios {
   set_time_limit(120s)
-  company = each("a", "b", "c", "d", "a,b", "b,d", "a,c,d", "a,b,c,d")
-  seed = each(1..=2) * 1000 + company.bytes.sum(initial => Int(initial))
+  companies = ["a", "b", "c", "d", "a,b", "b,d", "a,c,d", "a,b,c,d"]
+  seed = each(100..100 + 2 * companies.size)  // Each company plays two games.
   var rng = random.new(seed)
-  script = script_for(Relative.all.filter(relative => company.has(relative.name[0])), edit rng)
   with_game(() => {
-    arguments = "--seed {seed} --as {company}"
-    direct = run_command(arguments, input: script.lines.join("\n")).stdout
-    due = with_detours(script.lines, direct, (question, lines) => {
+    printed = Script(companies[seed % companies.size], seed).check_detours((question, lines) => {
       once = detour(question, lines, 1 + rng.below(3))
       times = rng.below(3)
-      Session { input: once.input.repeat(times), printed: once.printed.repeat(times) }
+      Detour { input: once.input.repeat(times), printed: once.printed.repeat(times) }
     })
 
-    played = run_command(arguments, input: due.input)
-    expect played.exit_code == 0 and played.stdout == due.printed
-    expect played.stdout.contains(thinking_again)
+    expect printed.contains(thinking_again)
   })
 }
 
@@ -695,25 +627,19 @@ test "a stray reply gets its question again, and the game goes on as if it hadn'
   set_time_limit(120s)
   (company, seed) = each(("d", 1), ("a,b", 2), ("a,b,c,d", 3))
   var rng = random.new(seed)
-  script = script_for(Relative.all.filter(relative => company.has(relative.name[0])), edit rng)
   with_game(() => {
-    arguments = "--seed {seed} --as {company}"
-    direct = run_command(arguments, input: script.lines.join("\n")).stdout
-
     // Each kind of question gets all of its strays the first time, and a few after that.
     var seen = Set<Question>()
-    due = with_detours(script.lines, direct, (question, lines) => {
+    _ = Script(company, seed).check_detours((question, lines) => {
       var strays = strays_at(question)
       rng.shuffle(edit strays)
       if not seen.add(question) { strays.truncate(rng.below(4)) }
-      Session {
+      Detour {
         input: strays.map(stray => "{stray}\n").join(""),
         printed: "{question.refusal()}{question.lead_in()}{lines[0]}\n".repeat(strays.size),
       }
     })
 
-    played = run_command(arguments, input: due.input)
-    expect played.exit_code == 0 and played.stdout == due.printed
     expect seen.size == if company == "d" { 4 } else { 5 }
   })
 }
