@@ -2,13 +2,13 @@
 import random
 import server/scenarios { becomes_true, run_command, start_command }
 import ./notes { Note }
-import ./onlooker
 import ./referee
+import ./scenes/helpers { Moves, moves_of, quiet_round, two_turns_each }
 import ./scenes/screen { Question, no_way_back, question_ending_on, thinking_again, wipe }
-import ./scenes/scripted { Answers, Detour, Script }
+import ./scenes/scripted { Detour, Script }
 import ./wording
 
-fn with_game(scene: fn()) { scenarios.run(main, autostart: false, scene) }
+pub fn with_game(scene: fn()) { scenarios.run(main, autostart: false, scene) }
 
 test "the seats rotate through four rounds, and every note is read out" with scenarios {
   with_game(() => {
@@ -74,16 +74,6 @@ test "--watch overrides a valid --as" with scenarios {
     expect run_command("--watch --as a,b --seed 1") == run_command("--watch --seed 1")
   })
 }
-
-test "those who share the terminal are welcomed, oldest first" with scenarios {
-  with_game(() => {
-    printed = run_command("--as 'D, b' --as Agata", input: "quit\n").stdout
-    expect printed.contains("are final.\n\nAgata, Boris and Dima share this terminal.\n\n=====")
-  })
-}
-
-// Seals the first card, tells the truth, challenges nobody and changes seats.
-const quiet_round = "1\n\n\n\n"
 
 test "any relative can play a whole game, honestly or not" with scenarios {
   relative = each(Relative.all)
@@ -177,41 +167,6 @@ test "input that ends early is reported" with scenarios {
   })
 }
 
-test "nobody reacts to a note that they haven't seen" with scenarios {
-  seed = each(1..=6)
-  with_game(() => {
-    // Dima writes last, and makes the same claim whichever card he seals.
-    games = ["1", "2", "3"].map(card => {
-      run_command("--seed {seed}", input: "{card}\n1\n\nquit\n").stdout
-    })
-
-    for other in games[1..] {
-      expect other != games[0]
-      expect other.cut_text("The dolls are opened").0 == games[0].cut_text("The dolls are opened").0
-    }
-  })
-}
-
-fn numbers(printed: Str) -> List<u64> {
-  printed.split_in(ascii_set(" \n().,")).filter_map(word => word.to_u64())
-}
-
-test "no number that the player is shown lets a second copy deal their game" with scenarios {
-  set_time_limit(120s)
-  with_game(() => {
-    process = start_command("--as agata")
-    expect becomes_true(1s, () => process.stdout().ends_with(Question.card.last_line()))
-    shown = process.stdout()
-    for number in Set.of(numbers(shown)) {
-      second_copy = run_command("--as agata --seed {number}", input: "quit\n")
-      expect not second_copy.stdout.starts_with(shown)
-    }
-
-    process.type_text("quit\n")
-    expect process.wait_for_exit(1s) == 0
-  })
-}
-
 test "however a game ends, its last line has the seed that deals it again" with scenarios {
   (moves, exit_code) = each((quiet_round.repeat(4), 0), ("quit\n", 0), ("1\n", 1))
   with_game(() => {
@@ -227,142 +182,6 @@ test "two games without a seed are dealt from different ones" with scenarios {
   with_game(() => {
     first = run_command("--as agata", input: "quit\n")
     expect run_command("--as agata", input: "quit\n").stdout != first.stdout
-  })
-}
-
-data Moves { note: Text, claimed: Text, challenge: Text? }
-
-// Finds the lines about a relative's moves, in what was printed of one round.
-fn moves_of(relative: Relative, printed: Str) -> Moves {
-  lines = printed.lines()
-  sealing =
-    lines.find_where(line => line.starts_with("{relative.title} seals ")) else panic("no claim")
-  note =
-    lines.first_where(line => line.contains(") {relative.title} wrote: ")) else panic("no note")
-  challenge = lines.first_where(line => line.starts_with("{relative.title} points at "))
-  Moves { note, claimed: lines[sealing + 1], challenge }
-}
-
-// The next writer sees the player's note, and may pass something on by their own note or claim. So
-// games are compared only where those two are the same.
-test "writers who can't see the first or second note seal, claim and challenge the same"
-    with scenarios {
-  set_time_limit(120s)
-  (human, witness) = each((Relative.agata, Relative.boris), (Relative.boris, Relative.clara))
-  with_game(() => {
-    var compared = 0
-    for seed in 1..=6 {
-      games = ["1", "2", "3"].map(card => {
-        run_command("--seed {seed} --as {human.name}", input: "{card}\n1\n\nquit\n").stdout
-      })
-
-      for (one, other) in [(games[0], games[1]), (games[0], games[2]), (games[1], games[2])] {
-        expect moves_of(human, one).note != moves_of(human, other).note
-        if moves_of(witness, one).note != moves_of(witness, other).note { continue }
-        if moves_of(witness, one).claimed != moves_of(witness, other).claimed { continue }
-
-        compared += 1
-        for relative in Relative.all {
-          if relative != human and relative != witness {
-            expect moves_of(relative, one) == moves_of(relative, other)
-          }
-        }
-      }
-    }
-
-    expect compared >= 3
-  })
-}
-
-test "a computer remembers nothing of an earlier round" with scenarios {
-  set_time_limit(120s)
-  with_game(() => {
-    games = [quiet_round, "2\n3\nclara\n\n"].map(first_round => {
-      run_command("--seed 7 --as agata", input: "{first_round}1\n\n\nquit\n").stdout
-    })
-
-    second_rounds =
-      games.map(printed => "{printed.cut_text("Round 2").1 else panic("no second round")}")
-    expect games[0] != games[1]
-    for relative in Relative.all {
-      expect moves_of(relative, second_rounds[0]) == moves_of(relative, second_rounds[1])
-    }
-  })
-}
-
-test "a game for one has nothing that's meant for sharing" with scenarios {
-  with_game(() => {
-    printed = run_command("--as Cl --seed 5", input: quiet_round.repeat(4)).stdout
-    for text in ["look away", "You saw", "You sealed", "\u{1b}", "Totals: "] {
-      expect not printed.contains(text)
-    }
-  })
-}
-
-test "only the relative's own name starts a private turn" with scenarios {
-  with_game(() => {
-    line = Question.handover.last_line("Clara")
-    process = start_command("--as clara,dima --seed 7")
-    process.type_text("\ndima\n1\nclara dima\n")
-    expect becomes_true(1s, () => process.stdout().ends_with("gift.\"\n\n{line.repeat(5)}"))
-    process.type_text("c\n")
-    expect becomes_true(1s, () => process.stdout().contains("{line}\nYour turn, Clara."))
-    process.type_text("quit\n")
-    expect process.wait_for_exit(1s) == 0
-  })
-}
-
-test "when all but one leave at once, the computers play as in a game for one" with scenarios {
-  seed = each(1..=3)
-  with_game(() => {
-    alone = run_command("--seed {seed}", input: quiet_round.repeat(4)).stdout
-    input = "leave\n".repeat(3) + quiet_round.repeat(4)
-    deserted = run_command("--seed {seed} --as a,b,c,d", input: input).stdout
-    expect deserted.count("leaves the table, and a computer takes over.") == 3
-    expect deserted.count("look away") == 3 and deserted.count("You sealed: ") == 4
-    expect lines_of_play(deserted) == lines_of_play(alone)
-  })
-}
-
-// Leaves out the welcome, blank lines, handovers and reminders.
-fn lines_of_play(printed: Str) -> List<Str> {
-  rounds = printed.cut_text("=====").1 else panic("no round")
-  marks = ["look away", "takes over", "You saw ", "You sealed: "]
-  rounds.lines().filter(line => not line.is_empty() and not marks.any(mark => line.contains(mark)))
-}
-
-// Seals two dolls, and makes two challenges, in the first round of Agata and Boris.
-const two_turns_each: List<Text> = ["a", "1", "", "b", "1", "", "a", "", "b", ""]
-
-test "a game that ends during a private turn wipes first, and reprints nothing" with scenarios {
-  answered = each(0..=two_turns_each.size)
-  (ending, exit_code, farewell) =
-    each(("quit\n", 0, "You leave the table, and the family argues on.\n"), ("", 1, ""))
-  input = two_turns_each[..answered].map(line => "{line}\n").join("") + ending
-  with_game(() => {
-    played = run_command("--as a,b --seed 1", input: input)
-    expect played.exit_code == exit_code and played.stdout.ends_with(farewell)
-    expect played.stdout.ends_with("{wipe}\n{farewell}") == (answered is 1 | 2 | 4 | 5 | 7 | 9)
-  })
-}
-
-test "a wipe is followed by the totals, the heading and the claims, with the new one once"
-    with scenarios {
-  with_game(() => {
-    printed = run_command("--as b,c --seed 7", input: "b\n3\nreverse\n").stdout
-    expect printed.cut_text("{wipe}\n").1 == """
-      Totals: Agata 0, Boris 0, Clara 0, Dima 0.
-
-      ===== Round 1 of 4: Agata, then Boris, then Clara, then Dima =====
-
-      Agata seals the smallest doll.
-          "My note says to will the gifts to Boris, Agata, Dima and Clara."
-
-      Boris seals the second doll.
-          "My note says to reverse the note within."
-
-      {Question.handover.last_line("Clara")}
-      """
   })
 }
 
@@ -407,56 +226,6 @@ test "the owner's example games are printed exactly" with scenarios {
     expect played.exit_code == exit_code
     expect played.stderr.contains("ended") == (exit_code == 1)
   })
-}
-
-// Checks that a relative's moves in a round are their person's answers.
-fn check_answers(relative: Relative, answers: Answers, printed: Str) {
-  moves = moves_of(relative, printed)
-  turn = printed.cut_text("Your turn, {relative.title}.").1
-  expect (turn is none) == (answers.doll is none)
-  if turn is some(shown) and answers.doll is some((card, claimed)) {
-    hand = (shown.cut_text("your cards are:\n").1 else panic("no cards")).lines()[..3]
-    cards = hand.map(line => "{line["    1. ".size..].cut('(').0.trim()}")
-    expect moves.note.ends_with("wrote: {cards[card - 1]}.")
-    expect moves.claimed.ends_with("says to {cards[claimed - 1]}.\"")
-  }
-
-  match answers.challenge {
-    some("") => expect moves.challenge is none
-    some(accused) => expect printed.contains("{relative.title} points at {accused}.")
-    none => {}
-  }
-}
-
-test "any two to four people keep their secrets and make their own moves until they leave"
-    with scenarios {
-  set_time_limit(120s)
-  companies = [
-    "a,b", "a,c", "a,d", "b,c", "b,d", "c,d", "a,b,c", "a,b,d", "a,c,d", "b,c,d", "a,b,c,d",
-  ]
-
-  // Each company plays five games, and no two have the same deal.
-  seed = each(0..5 * companies.size)
-  script = Script(companies[seed % companies.size], seed)
-  with_game(() => {
-    played = script.play()
-    expect played.exit_code == 0 and played.stderr == ""
-    onlooker.check_game(played.stdout, script.starters.map(relative => "{relative.title}"))
-
-    printed = without_reprinted_headings(played.stdout)
-    referee.check_game(printed)
-    for round, text in printed.split_text("===== Round ").list()[1..] {
-      for relative in Relative.all {
-        check_answers(relative, script.answers_of(relative, round), text)
-      }
-    }
-  })
-}
-
-// The referee tells the rounds apart by their headings.
-fn without_reprinted_headings(printed: Str) -> Text {
-  var headings = Set<Text>()
-  printed.lines().filter(line => not line.starts_with("=====") or headings.add(line)).join("\n")
 }
 
 test "a seed deals a relative the same cards, whoever else plays" with scenarios {
