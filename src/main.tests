@@ -1,40 +1,10 @@
-// These tests run the real main on a simulated machine.
+// Tests of the command itself: its options, its seed and how it exits. The tests that play the game
+// are in scenes/, with a file for each subject.
 import server/scenarios { run_command }
-import ./notes { Note }
-import ./referee
 import ./scenes/helpers { quiet_round }
-import ./wording
 
+// Lets a test run the real main on a simulated machine.
 pub fn with_game(scene: fn()) { scenarios.run(main, autostart: false, scene) }
-
-test "the seats rotate through four rounds, and every note is read out" with scenarios {
-  with_game(() => {
-    played = run_command("--watch --seed 1")
-    expect played.exit_code == 0
-    expect played.stdout.lines().filter(line => line.starts_with("=====")) == [
-      "===== Round 1 of 4: Agata, then Boris, then Clara, then Dima =====",
-      "===== Round 2 of 4: Boris, then Clara, then Dima, then Agata =====",
-      "===== Round 3 of 4: Clara, then Dima, then Agata, then Boris =====",
-      "===== Round 4 of 4: Dima, then Agata, then Boris, then Clara =====",
-    ]
-    expect played.stdout.count(" wrote: ") == 16
-  })
-}
-
-test "a referee agrees with a game's openings, scores and winners" with scenarios {
-  set_time_limit(120s)
-  seed = each(1..=20)
-  with_game(() => referee.check_game(run_command("--watch --seed {seed}").stdout))
-}
-
-// If the computers' play changes, this needs another seed that ends in a tie.
-test "a referee agrees with a game that's tied" with scenarios {
-  with_game(() => {
-    printed = run_command("--watch --seed 140").stdout
-    expect printed.contains(" share the win")
-    referee.check_game(printed)
-  })
-}
 
 test "a wrong option is refused" with scenarios {
   arguments = each("--seed -1", "--seed many", "--as igor", "extra")
@@ -72,49 +42,6 @@ test "--watch overrides a valid --as" with scenarios {
   })
 }
 
-test "any relative can play a whole game, honestly or not" with scenarios {
-  relative = each(Relative.all)
-  (moves, verdict) = each((quiet_round, "told the truth"), ("1\n2\nno\n\n", "LIED"))
-  with_game(() => {
-    played = run_command("--seed 2 --as {relative.name}", input: moves.repeat(4))
-    expect played.exit_code == 0
-    expect played.stdout.count("    {relative.title} {verdict}") == 4
-    expect played.stdout.ends_with(" points.\n")
-    expect played.stdout.lines().all(line => line.size <= 80)
-    referee.check_game(played.stdout)
-  })
-}
-
-type Reply = enter | back | number(u8) | name(Relative) | note(Note) | noise(Text)
-type Replies = List<Reply> where it.size <= 40
-
-fn typed(reply: Reply) -> Text {
-  match reply {
-    :enter => ""
-    :back => "back"
-    :number(number) => "{number % 5}"
-    :name(relative) => relative.name
-    :note(note) => wording.order(note)
-    :noise(text) => text
-  }
-}
-
-test "whatever the player types, the game is played out by the rules unless they quit" (
-  seed: u64,
-  relative: Relative,
-  replies: Replies,
-) with scenarios {
-  set_time_limit(120s)
-  input = replies.map(reply => "{typed(reply)}\n").join("") + quiet_round.repeat(4)
-  with_game(() => {
-    played = run_command("--seed {seed} --as {relative.name}", input: input)
-    expect played.exit_code == 0 and played.stderr == ""
-    has_quit =
-      input.lower_ascii().contains("quit") and played.stdout.ends_with("the family argues on.\n")
-    if not has_quit { referee.check_game(played.stdout) }
-  })
-}
-
 test "input that ends early is reported" with scenarios {
   with_game(() => {
     played = run_command("--seed 5", input: "1\n")
@@ -138,49 +65,6 @@ test "two games without a seed are dealt from different ones" with scenarios {
   with_game(() => {
     first = run_command("--as agata", input: "quit\n")
     expect run_command("--as agata", input: "quit\n").stdout != first.stdout
-  })
-}
-
-// The owner's examples: what's typed, and what's printed, with <ESC> for the escape character.
-const transcripts = embed "transcripts/"
-
-fn transcript(name: Str) -> Text {
-  file = transcripts.first_where(entry => entry.0 == name) else panic("no such transcript")
-  file.1.utf8_lossy().replace("<ESC>", "\u{1b}")
-}
-
-test "the owner's example games are printed exactly" with scenarios {
-  (name, arguments, exit_code) = each(
-    ("two_play_to_the_end", "--as dima,boris --seed 7", 0),
-    ("quit_at_a_handover", "--as 'D, cl' --as Boris,AGATA --seed 12", 0),
-    ("quit_in_a_private_turn", "--as clara,dima --seed 7", 0),
-    ("input_ends_in_a_challenge", "--as a,b,c,d --seed 3", 1),
-    ("two_of_three_leave", "--as agata,boris,clara --seed 21", 0),
-    ("one_plays_alone", "--as Cl --seed 5", 0),
-    ("back_picks_another_card", "--as boris --seed 77", 0),
-    ("back_again_and_again", "--as agata --seed 5", 0),
-    ("back_among_mistakes", "--as dima --seed 9", 0),
-    ("back_in_a_private_turn", "--as boris,clara --seed 77", 0),
-    ("input_ends_after_back", "--as agata,dima --seed 4", 1),
-    ("back_in_every_round", "--as clara --seed 31", 0),
-    ("q_at_a_handover", "--as a,b --seed 1", 0),
-    ("q_at_every_question", "--seed 6", 0),
-    ("leave_at_the_change_of_seats", "--as b,d --seed 1", 0),
-    ("strays_at_the_change_of_seats", "--as clara --seed 8", 1),
-    ("help_then_back_then_pass", "--seed 1", 0),
-    ("pass_on_a_shared_terminal", "--as agata,clara --seed 15", 0),
-    ("strays_in_every_round", "--as boris --seed 40", 0),
-    ("watch_ends_in_a_tie", "--watch --as a,b --seed 140", 0),
-    ("notes_spelled_out", "--as a,b,c,d --seed 1", 0),
-    ("largest_seed_with_crlf", "--as b --seed 18446744073709551615", 0),
-    ("commas_and_filler_words", "--seed 3", 0),
-    ("leave_at_a_challenge", "--as a,b --seed 1", 0),
-  )
-  with_game(() => {
-    played = run_command(arguments, input: transcript("{name}.in"))
-    expect played.stdout == transcript("{name}.out")
-    expect played.exit_code == exit_code
-    expect played.stderr.contains("ended") == (exit_code == 1)
   })
 }
 
