@@ -1,6 +1,7 @@
 // Runs a game: asks each relative in turn, and prints what the family hears.
 import random { Rng }
 import ./computer
+import ./dice { deck_stream, dice_for }
 import ./family { Relative, Seat, seat_count, seated, seats }
 import ./narration
 import ./notes { Note }
@@ -10,29 +11,6 @@ import ./scoring { Challenges }
 import ./standings { Standings }
 import ./view { View }
 import ./prompts
-
-const deck_stream = 0
-
-type Choice = doll | challenge
-
-// Each choice has a stream of random numbers to itself. If dice were passed on, one relative's
-// secrets could change how often they'd been rolled, and so sway the next relative or the deal.
-fn dice_stream(testator: Relative, seat: Seat, choice: Choice) -> Int {
-  claim result != deck_stream
-
-  turn = Int(testator) * seat_count + seat
-  1 + turn * Choice.all.size + Int(choice)
-}
-
-pub proof fn no_dice_are_shared(a: (Relative, Seat, Choice), b: (Relative, Seat, Choice)) {
-  claim if a != b { dice_stream(a.0, a.1, a.2) != dice_stream(b.0, b.1, b.2) }
-}
-
-fn dice_for(seed: u64, testator: Relative, seat: Seat, choice: Choice) -> Rng {
-  claim identical(result, random.stream(seed, dice_stream(testator, seat, choice)))
-
-  random.stream(seed, dice_stream(testator, seat, choice))
-}
 
 pub type Game {
   people: Set<Relative>,  // Computers play the others.
