@@ -8,13 +8,19 @@ import ./notes { Note }
 import ./player
 import ./round { Doll, Opening, Round }
 import ./scoring { Challenges }
+import ./sharing {
+  announce, are_challenges_wiped, are_dolls_wiped, are_those_who_stayed, has_person, is_handed_to,
+  is_safe_to_look, is_still_shared, may_take_turn,
+}
 import ./standings { Standings }
 import ./view { View }
 import ./prompts
 
 pub type Game {
   people: Set<Relative>,  // Computers play the others.
-  began_shared: Bool,
+  // Whether a challenge's turn repeats the notes that its person saw and sealed, which a wipe would
+  // have hidden. It stays on for the last person after the others have left.
+  gives_reminders: Bool,
   seed: u64,
   deck: Rng,
   standings: Standings = Standings(),
@@ -27,102 +33,12 @@ pub fn Game.new(seed: u64, people: Set<Relative>) -> Game {
   claim identical(result.deck, random.stream(seed, deck_stream))
   claim every relative: Relative { result.standings.total(relative) == 0 }
 
-  Game { people, began_shared: people.size > 1, seed, deck: random.stream(seed, deck_stream) }
-}
-
-fn announce(text: Str) { Console.print(text) }
-
-// Moves the cursor to the top, and clears the screen and then its scrollback.
-fn wipe() { Console.print("\u{1b}[H\u{1b}[2J\u{1b}[3J") }
-
-// Puts back what the whole table could see before a wipe.
-fn reprint(totals: Standings, testator: Relative, claims: [Note]) {
-  claim after narration.sealing returned text { announce(text) called }
-
-  announce(totals.summary())
-  announce(narration.round_begins(testator))
-  for seat, claimed in claims {
-    announce(narration.sealing(seated(testator, seat), seat, claimed))
+  Game {
+    people,
+    gives_reminders: sharing.is_shared(people),
+    seed,
+    deck: random.stream(seed, deck_stream),
   }
-}
-
-// A person was playing this relative at first, and hasn't left since.
-spec fn has_person(relative: Relative, at_first: Set<Relative>) -> Bool {
-  at_first.has(relative) and not player.hand_over(relative) returned :leaving
-}
-
-spec fn are_those_who_stayed(people: Set<Relative>, at_first: Set<Relative>) -> Bool {
-  every relative: Relative { people.has(relative) == has_person(relative, at_first) }
-}
-
-spec fn is_still_shared(at_first: Set<Relative>) -> Bool {
-  any one: Relative, other: Relative {
-    one != other and has_person(one, at_first) and has_person(other, at_first)
-  }
-}
-
-fn Game.is_shared(self) -> Bool {
-  claim result == any one: Relative, other: Relative {
-    one != other and @people.has(one) and @people.has(other)
-  }
-
-  @people.size > 1
-}
-
-// Calls this relative's person to a shared terminal. They may drop out instead.
-fn Game.hand_over(edit self, relative: Relative) {
-  claim are_those_who_stayed(@people, old @people)
-
-  // Leaving changes nothing else.
-  claim identical(self, Game { ..old self, people: @people })
-
-  if @is_shared() and @people.has(relative) and player.hand_over(relative) is :leaving {
-    @people.swap_remove(relative)
-    announce(narration.leaving(relative))
-  }
-}
-
-// This relative's name was typed at the latest handover, which came after the last turn.
-spec fn is_handed_to(relative: Relative) -> Bool {
-  last player.hand_over(wanted) returned :ready
-    and wanted == relative
-    and after wipe returned _ { player.hand_over called }
-}
-
-spec fn are_dolls_wiped() -> Bool {
-  after player.choose_doll returned _ { wipe called }
-    and after player.choose_doll failed _ { wipe called }
-}
-
-spec fn are_challenges_wiped() -> Bool {
-  after player.choose_challenge returned _ { wipe called }
-    and after player.choose_challenge failed _ { wipe called }
-}
-
-// Every turn that has ended, with an answer or without, has been wiped since.
-spec fn are_turns_wiped() -> Bool { are_dolls_wiped() and are_challenges_wiped() }
-
-spec fn is_safe_to_look(at_first: Set<Relative>) -> Bool {
-  not is_still_shared(at_first) or are_turns_wiped()
-}
-
-spec fn may_take_turn(relative: Relative, at_first: Set<Relative>) -> Bool {
-  has_person(relative, at_first)
-    and (not is_still_shared(at_first) or (are_turns_wiped() and is_handed_to(relative)))
-}
-
-// Runs a person's turn. On a shared terminal, it's wiped however it ends.
-fn Game.take_turn<T: Owned, E>(self, view: View, choose: fn() -> T fails E) -> T {
-  if not @is_shared() { return choose() }
-
-  answer = choose() catch e {
-    wipe()
-    fail e
-  }
-
-  wipe()
-  reprint(@standings, view.testator, view.claims)
-  answer
 }
 
 fn Game.ask_for_doll(edit self, view: View) -> Doll {
@@ -139,14 +55,17 @@ fn Game.ask_for_doll(edit self, view: View) -> Doll {
     }
   }
 
+  claim identical(self, Game { ..old self, people: @people })
   claim are_those_who_stayed(@people, old @people)
-  claim not is_still_shared(old @people) or are_dolls_wiped()
+  claim are_dolls_wiped(old @people)
   claim before player.choose_doll(_) {
-    not is_still_shared(old @people) or (are_dolls_wiped() and is_handed_to(view.me()))
+    are_dolls_wiped(old @people) and is_handed_to(view.me(), old @people)
   }
 
-  @hand_over(view.me())
-  if @people.has(view.me()) { return @take_turn(view, () => player.choose_doll(view)) }
+  sharing.hand_over(edit @people, view.me())
+  if @people.has(view.me()) {
+    return sharing.take_turn(@people, @standings, view, () => player.choose_doll(view))
+  }
 
   var dice = dice_for(@seed, view.testator, view.seat, :doll)
   computer.choose_doll(view, edit dice)
@@ -169,15 +88,21 @@ fn Game.ask_for_challenge(edit self, view: View) -> Seat? {
     }
   }
 
+  claim identical(self, Game { ..old self, people: @people })
   claim are_those_who_stayed(@people, old @people)
-  claim not is_still_shared(old @people) or are_challenges_wiped()
+  claim are_challenges_wiped(old @people)
   claim before player.choose_challenge(_, _) {
-    not is_still_shared(old @people) or (are_challenges_wiped() and is_handed_to(view.me()))
+    are_challenges_wiped(old @people) and is_handed_to(view.me(), old @people)
   }
 
-  @hand_over(view.me())
+  sharing.hand_over(edit @people, view.me())
   if @people.has(view.me()) {
-    return @take_turn(view, () => player.choose_challenge(view, @began_shared))
+    return sharing.take_turn(
+      @people,
+      @standings,
+      view,
+      () => player.choose_challenge(view, @gives_reminders),
+    )
   }
 
   var dice = dice_for(@seed, view.testator, view.seat, :challenge)
@@ -203,12 +128,12 @@ fn Game.seal_dolls(edit self, edit round: Round) {
   claim if succeeds { are_claims_announced() }
   claim if fails { player.is_told_to_stop() }
   claim are_those_who_stayed(@people, old @people)
-  claim not is_still_shared(old @people) or are_dolls_wiped()
+  claim are_dolls_wiped(old @people)
 
   while round.next_seat() is some(seat) {
     invariant are_as_chosen(round.sealed())
     invariant are_those_who_stayed(@people, old @people)
-    invariant not is_still_shared(old @people) or are_dolls_wiped()
+    invariant are_dolls_wiped(old @people)
 
     view = round.view(seat)
     doll = @ask_for_doll(view)
@@ -223,12 +148,12 @@ fn Game.gather_challenges(edit self, round: Round) -> Challenges {
   claim if succeeds { scoring.are_allowed(result) }
   claim if fails { player.is_told_to_stop() }
   claim are_those_who_stayed(@people, old @people)
-  claim not is_still_shared(old @people) or are_challenges_wiped()
+  claim are_challenges_wiped(old @people)
 
   var challenges: Challenges = [none; seat_count]
   for seat in seats {
     invariant are_those_who_stayed(@people, old @people)
-    invariant not is_still_shared(old @people) or are_challenges_wiped()
+    invariant are_challenges_wiped(old @people)
 
     challenges[seat] = @ask_for_challenge(round.view(seat))
   }
@@ -309,7 +234,7 @@ fn Game.play_round(edit self, testator: Relative) {
   // Each claim is announced before anyone else is asked, so a reprint has nothing new.
   claim before Game.ask_for_doll(_, _) { are_claims_announced() }
   claim before Game.ask_for_challenge(_, _) { are_claims_announced() }
-  claim before reprint(totals, first, claims) {
+  claim before sharing.reprint(totals, first, claims) {
     totals == old @standings and first == testator and are_as_claimed(claims)
   }
 
@@ -341,7 +266,7 @@ fn Game.play_round(edit self, testator: Relative) {
   claim before announce(text) { is_about_a_round(text) }
   claim never uses Stdout except [
     announce,
-    wipe,
+    sharing.wipe,
     player.hand_over,
     player.choose_doll,
     player.choose_challenge,
@@ -397,8 +322,8 @@ pub fn Game.play(edit self) {
     has_person(relative, old @people) and is_still_shared(old @people)
   }
 
-  claim before wipe() { is_still_shared(old @people) }
-  claim before reprint(_, _, _) { is_still_shared(old @people) }
+  claim before sharing.wipe() { is_still_shared(old @people) }
+  claim before sharing.reprint(_, _, _) { is_still_shared(old @people) }
 
   // Each relative writes one will, so everyone has every seat once.
   claim before Game.play_round(_, testator) { Int(testator) == Game.play_round.calls.size }
