@@ -1,7 +1,7 @@
 // Runs a game: asks each relative in turn, and prints what the family hears.
 import random { Rng }
 import ./computer
-import ./dice { deck_stream, dice_for }
+import ./dice { Choice, deck_stream, dice_for }
 import ./family { Relative, Seat, seat_count, seated, seats }
 import ./narration
 import ./notes { Note }
@@ -41,6 +41,28 @@ pub fn Game.new(seed: u64, people: Set<Relative>) -> Game {
   }
 }
 
+// Gets a choice from the relative's person, or from a computer if they have none.
+fn Game.ask<T: Owned, E>(
+  edit self,
+  view: View,
+  choice: Choice,
+  ask_person: fn() -> T fails E,
+  ask_computer: fn(edit Rng) -> T,
+) -> T {
+  // The person may leave, and that changes nothing else.
+  claim identical(self, Game { ..old self, people: @people })
+
+  sharing.hand_over(edit @people, view.me())
+  if @people.has(view.me()) {
+    return sharing.take_turn(@people, @standings, view, ask_person)
+  }
+
+  var dice = dice_for(@seed, view.testator, view.seat, choice)
+  ask_computer(edit dice)
+}
+
+// This and `ask_for_challenge` have matching claims. They can't be made once, on `ask`, because a
+// claim has to name the functions whose calls it's about.
 fn Game.ask_for_doll(edit self, view: View) -> Doll {
   claim before player.choose_doll(shown) { shown == view and has_person(view.me(), old @people) }
   claim before computer.choose_doll(shown, dice) {
@@ -55,20 +77,18 @@ fn Game.ask_for_doll(edit self, view: View) -> Doll {
     }
   }
 
-  claim identical(self, Game { ..old self, people: @people })
   claim are_those_who_stayed(@people, old @people)
   claim are_dolls_wiped(old @people)
   claim before player.choose_doll(_) {
     are_dolls_wiped(old @people) and is_handed_to(view.me(), old @people)
   }
 
-  sharing.hand_over(edit @people, view.me())
-  if @people.has(view.me()) {
-    return sharing.take_turn(@people, @standings, view, () => player.choose_doll(view))
-  }
-
-  var dice = dice_for(@seed, view.testator, view.seat, :doll)
-  computer.choose_doll(view, edit dice)
+  @ask(
+    view,
+    :doll,
+    () => player.choose_doll(view),
+    (edit dice) => computer.choose_doll(view, edit dice),
+  )
 }
 
 fn Game.ask_for_challenge(edit self, view: View) -> Seat? {
@@ -88,25 +108,19 @@ fn Game.ask_for_challenge(edit self, view: View) -> Seat? {
     }
   }
 
-  claim identical(self, Game { ..old self, people: @people })
   claim are_those_who_stayed(@people, old @people)
   claim are_challenges_wiped(old @people)
   claim before player.choose_challenge(_, _) {
     are_challenges_wiped(old @people) and is_handed_to(view.me(), old @people)
   }
 
-  sharing.hand_over(edit @people, view.me())
-  if @people.has(view.me()) {
-    return sharing.take_turn(
-      @people,
-      @standings,
-      view,
-      () => player.choose_challenge(view, @gives_reminders),
-    )
-  }
-
-  var dice = dice_for(@seed, view.testator, view.seat, :challenge)
-  computer.choose_challenge(view, edit dice)
+  with_reminder = @gives_reminders
+  @ask(
+    view,
+    :challenge,
+    () => player.choose_challenge(view, with_reminder),
+    (edit dice) => computer.choose_challenge(view, edit dice),
+  )
 }
 
 // These are the dolls that the writers have chosen so far, in order.
