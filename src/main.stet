@@ -54,8 +54,8 @@ fn main() -> u8 {
   var game = Game(seed, people), exit_code: u8 = 0
   game.play() catch e {
     match e {
-      player.Left(:quit) => tell("You leave the table, and the family argues on.")
-      player.Left(:input_ended) => {
+      player.Stopped(:quit) => tell("You leave the table, and the family argues on.")
+      player.Stopped(:input_ended) => {
         exit_code = io.report(1, "dolls: the input ended before the game did")
       }
       io.Error(reason) => exit_code = io.report(1, "dolls: {reason}")

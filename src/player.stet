@@ -1,13 +1,16 @@
-// Asks the person at the terminal for their moves.
+// Asks the person at the terminal for their moves. `ask` deals with `help` and `quit`, and each
+// question has a match that says what it does with the other kinds of reply.
 import io
 import system
 import ./family { Relative, Seat }
+import ./notes { Note }
 import ./prompts
 import ./replies { Handover }
 import ./round { Doll }
 import ./view { View }
 
-pub type Left = quit | input_ended
+// Why the game can't go on.
+pub type Stopped = quit | input_ended
 
 // The latest reply was `quit`, or there are no more replies to be had.
 pub spec fn is_told_to_stop() -> Bool {
@@ -16,37 +19,32 @@ pub spec fn is_told_to_stop() -> Bool {
     or io.read_stdin_line failed _
 }
 
-// Repeats a question until `understand` accepts the reply. `refusal` says why it wouldn't.
-// Returns none if the player types `back`.
-fn ask_or_back<T: Owned>(question: Str, refusal: Str?, understand: fn([Text]) -> T?) -> T? {
+// Once a question is settled, this says that `back` wasn't taken for its answer.
+spec fn last_reply_is_not_back() -> Bool {
+  last replies.words returned reply and reply is not ["back"]
+}
+
+type Reply<T> = answer(T) | back | not_understood
+
+// Prints a question and reads a reply, which `understand` may turn into an answer.
+fn ask<T: Owned>(question: Str, understand: fn([Text]) -> T?) -> Reply<T> {
   claim if fails { is_told_to_stop() }
 
   loop {
     Console.print(question)
-    line = io.read_stdin_line(system.no_limit) else fail Left.input_ended
-    reply = replies.words(line.utf8_lossy())
-    match reply {
-      ["quit"] => fail Left.quit
-      ["back"] => return none
+    line = io.read_stdin_line(system.no_limit) else fail Stopped.input_ended
+    words = replies.words(line.utf8_lossy())
+    match words {
+      ["quit"] => fail Stopped.quit
       ["help"] | ["?"] => Console.print("{prompts.rules()}\n")
+      ["back"] => return :back
       else => {
-        if understand(reply) is some(answer) { return answer }
-        if refusal is some(reason) { Console.print(reason) }
+        answer = understand(words) else return :not_understood
+        return :answer(answer)
       }
     }
   }
 }
-
-// Asks a question at which there's no answer to take back, or it's too late to.
-fn ask<T: Owned>(question: Str, refusal: Str?, understand: fn([Text]) -> T?) -> T {
-  loop {
-    if ask_or_back(question, refusal, understand) is some(answer) { return answer }
-    Console.print("You can't go back from here.")
-  }
-}
-
-// The line that settled a question was something other than `back`.
-spec fn is_really_answered() -> Bool { last replies.words returned reply and reply is not ["back"] }
 
 // Waits until this relative's person has the terminal to themselves, or drops out.
 pub fn hand_over(relative: Relative) -> Handover {
@@ -54,15 +52,29 @@ pub fn hand_over(relative: Relative) -> Handover {
     last replies.handover(_, wanted) returned answer and wanted == relative and answer == result
   }
 
-  claim if succeeds { is_really_answered() }
+  claim if succeeds { last_reply_is_not_back() }
   claim if fails { is_told_to_stop() }
 
   Console.print("")
   question = prompts.handover_question(relative)
   loop {
-    // Like any other reply that isn't understood here, `back` just gets the line again.
-    answer = ask_or_back(question, none, reply => replies.handover(reply, relative)) else continue
-    return answer
+    match ask(question, words => replies.handover(words, relative)) {
+      :answer(handover) => return handover
+      :back | :not_understood => continue
+    }
+  }
+}
+
+fn pick_card(view: View) -> Note {
+  claim if succeeds { view.hand.cards.has(result) }
+
+  question = prompts.card_question(view)
+  loop {
+    match ask(question, words => replies.card(words, view)) {
+      :answer(note) => return note
+      :back => Console.print(prompts.no_way_back)
+      :not_understood => Console.print(prompts.card_refusal)
+    }
   }
 }
 
@@ -73,6 +85,8 @@ spec fn is_card_picked_since_back() -> Bool {
 // The card is the only answer that can be taken back. The claim seals the doll, which then never
 // changes, and by the question after a challenge the dolls are open.
 pub fn choose_doll(view: View) -> Doll {
+  claim if succeeds { view.hand.cards.has(result.note) }
+
   // What's sealed and what's claimed are the player's answers to those two questions.
   claim if succeeds {
     last replies.card(_, shown) returned card and shown == view and card == result.note
@@ -92,25 +106,23 @@ pub fn choose_doll(view: View) -> Doll {
     after replies.card returned _ { replies.claimed called }
   }
 
-  claim if succeeds { is_really_answered() }
+  claim if succeeds { last_reply_is_not_back() }
   claim if fails { is_told_to_stop() }
 
   claim before prompts.turn(shown) { shown == view and not prompts.turn called }
 
   Console.print(prompts.turn(view))
+  var note = pick_card(view)
+  question = prompts.claim_question(view)
   loop {
-    note = ask(
-      prompts.card_question(view),
-      "That isn't one of your cards.",
-      reply => replies.card(reply, view),
-    )
-    answer = ask_or_back(
-      prompts.claim_question(view),
-      "That isn't a note that you could have written.",
-      reply => replies.claimed(reply, view, note),
-    )
-    if answer is some(claimed) { return Doll { note, claimed } }
-    Console.print("You think again.")
+    match ask(question, words => replies.claimed(words, view, note)) {
+      :answer(claimed) => return Doll { note, claimed }
+      :back => {
+        Console.print(prompts.thinking_again)
+        note = pick_card(view)
+      }
+      :not_understood => Console.print(prompts.claim_refusal)
+    }
   }
 }
 
@@ -122,20 +134,20 @@ pub fn choose_challenge(view: View, with_reminder: Bool) -> Seat? {
     }
   }
 
-  claim if succeeds { is_really_answered() }
+  claim if succeeds { last_reply_is_not_back() }
   claim if fails { is_told_to_stop() }
   claim before prompts.reminder(shown) { shown == view }
 
   Console.print("")
   if with_reminder { Console.print(prompts.reminder(view)) }
-  answer = ask(
-    prompts.challenge_question(view),
-    "Name one relative whose note you haven't seen.",
-    reply => replies.challenge(reply, view),
-  )
-  match answer {
-    :against(seat) => seat
-    :nobody => none
+  question = prompts.challenge_question(view)
+  loop {
+    match ask(question, words => replies.challenge(words, view)) {
+      :answer(:against(seat)) => return seat
+      :answer(:nobody) => return none
+      :back => Console.print(prompts.no_way_back)
+      :not_understood => Console.print(prompts.challenge_refusal)
+    }
   }
 }
 
@@ -149,5 +161,11 @@ pub fn wait_to_rotate() {
   claim if fails { is_told_to_stop() }
 
   Console.print("")
-  _ = ask(prompts.rotation_question, none, replies.enter)
+  loop {
+    match ask(prompts.rotation_question, replies.enter) {
+      :answer(_) => return
+      :back => Console.print(prompts.no_way_back)
+      :not_understood => continue
+    }
+  }
 }

@@ -106,6 +106,8 @@ pub fn card_question(view: View) -> Text {
   "Which card do you seal? Type a number from 1 to {view.hand.cards.size}."
 }
 
+pub const card_refusal = "That isn't one of your cards."
+
 pub fn claim_question(view: View) -> Text {
   examples = if view.seat == 0 {
     `"will boris clara agata dima" or "will b c a d"`
@@ -118,6 +120,8 @@ pub fn claim_question(view: View) -> Text {
     or any note, such as {examples}.
     """
 }
+
+pub const claim_refusal = "That isn't a note that you could have written."
 
 // Says again which note a relative saw, if any, and which they sealed.
 pub fn reminder(view: View) -> Text {
@@ -133,8 +137,14 @@ pub fn challenge_question(view: View) -> Text {
   "Do you challenge {names}? Type a name, or press Enter to pass."
 }
 
+pub const challenge_refusal = "Name one relative whose note you haven't seen."
+
 pub fn handover_question(relative: Relative) -> Text {
   "Everyone else, look away. {relative.title}, type your name, or \"leave\" to drop out."
 }
 
 pub const rotation_question = "Press Enter to change seats."
+
+// What `back` gets where it takes back a card, and where it's refused.
+pub const thinking_again = "You think again."
+pub const no_way_back = "You can't go back from here."
