@@ -12,7 +12,7 @@ pub fn round_begins(testator: Relative) -> Text {
 }
 
 pub fn sealing(writer: Relative, seat: Seat, claimed: Note) -> Text {
-  "\n{writer.title} seals the {wording.doll(seat)}.\n    \"My note says to {wording.order(claimed)}.\""
+  "\n{writer.title} seals the {wording.doll(seat)}.\n    \"My note says to {wording.instruction(claimed)}.\""
 }
 
 pub fn leaving(relative: Relative) -> Text {
@@ -131,7 +131,7 @@ pub fn reading_out(opening: Opening, challenges: Challenges) -> Text {
   for seat in seats {
     writer = opening.writer(seat).title
     shells = "{"(".repeat(seat + 1)}o{")".repeat(seat + 1)}"
-    lines.push("\n{shells} {writer} wrote: {wording.order(opening.dolls[seat].note)}.")
+    lines.push("\n{shells} {writer} wrote: {wording.instruction(opening.dolls[seat].note)}.")
     for effect in effects(opening, seat) { lines.push("    {effect}") }
     lines.push("    {writer} {verdict(opening, challenges, seat)}")
   }

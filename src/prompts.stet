@@ -1,4 +1,5 @@
-// What only the player is told. All of it comes from their View, or from the rules.
+// What the game says to the people who play: the rules, the welcome, and each question with its
+// refusal. Only `turn` and `reminder` tell secrets, and those come from the player's own View.
 import ./estate { Heirloom }
 import ./family { Relative, seats }
 import ./notes { Note, Reading }
@@ -64,7 +65,7 @@ fn glimpse(view: View) -> Text? {
   writer = view.writer(previous).title
   if seen == view.claims[previous] { return "{writer}'s note says just what was claimed." }
 
-  "{writer} lied! The note says to {wording.order(seen)}."
+  "{writer} lied! The note says to {wording.instruction(seen)}."
 }
 
 // Says what a card would leave the player, before any later note.
@@ -96,7 +97,9 @@ pub fn turn(view: View) -> Text {
 
   lines.push("  Your secret keepsake is the {view.hand.keepsake.name}, and your cards are:")
   for at, card in view.hand.cards {
-    lines.push("    {at + 1}. {wording.order(card).pad_end(23)}  {outlook(view, believed, card)}")
+    lines.push(
+      "    {at + 1}. {wording.instruction(card).pad_end(23)}  {outlook(view, believed, card)}"
+    )
   }
 
   lines.join("\n")
@@ -126,9 +129,9 @@ pub const claim_refusal = "That isn't a note that you could have written."
 // Says again which note a relative saw, if any, and which they sealed.
 pub fn reminder(view: View) -> Text {
   own_note = view.own_note else panic("every doll is sealed before the challenges")
-  sealed = "You sealed: {wording.order(own_note)}."
+  sealed = "You sealed: {wording.instruction(own_note)}."
   seen = view.seen else return sealed
-  "You saw {view.writer(view.seat - 1).title}'s note: {wording.order(seen)}.\n{sealed}"
+  "You saw {view.writer(view.seat - 1).title}'s note: {wording.instruction(seen)}.\n{sealed}"
 }
 
 pub fn challenge_question(view: View) -> Text {

@@ -70,7 +70,7 @@ test typed_handover {
 
 test "every note can be typed as the game prints it" (seat: Seat, writer: Relative) {
   for note in notes.pack(seat, writer) {
-    expect spelled_note(words(wording.order(note)), writer) == note
+    expect spelled_note(words(wording.instruction(note)), writer) == note
   }
 }
 

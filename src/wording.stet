@@ -32,7 +32,7 @@ pub table doll(seat: Seat) -> Str {
 }
 
 // Completes "My note says to ...".
-pub fn order(note: Note) -> Text {
+pub fn instruction(note: Note) -> Text {
   match note {
     :will(heirs) => "will the gifts to {names(heirs)}"
     :swap(one, other) => "swap {one.title} and {other.title}"

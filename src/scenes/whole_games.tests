@@ -58,7 +58,7 @@ fn typed(reply: Reply) -> Text {
     :back => "back"
     :number(number) => "{number % 5}"
     :name(relative) => relative.name
-    :note(note) => wording.order(note)
+    :note(note) => wording.instruction(note)
     :noise(text) => text
   }
 }
