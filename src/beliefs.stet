@@ -55,7 +55,7 @@ fn appeals(pack: [Note], writer: Relative, believed: Reading?) -> List<Appeal> {
 
 // Returns how a seat's pack looks to someone who has only heard the claims.
 fn public_appeals(view: View, seat: Seat) -> List<Appeal> {
-  appeals(view.pack(seat), view.writer(seat), notes.read_on_trust([], view.claims[..seat]))
+  appeals(view.pack(seat), view.writer(seat), notes.read(view.claims[..seat]))
 }
 
 // Returns the chance that a writer who has sealed one card of their pack claims another, or the
@@ -75,10 +75,11 @@ fn position(pack: [Note], claimed: Note) -> Int {
   pack.find(claimed) else panic("only a card of the pack can be claimed")
 }
 
-// Returns each way to put this seat's doll around a guess at the ones inside it.
-fn wrap(inner: Guess, view: View, seat: Seat) -> List<Guess> {
-  pack = view.pack(seat)
-  private = appeals(pack, view.writer(seat), notes.read_on_trust(view.claims, inner.nest))
+// Returns each way to put a card of this seat's pack around a guess at the dolls inside it.
+fn wrap(inner: Guess, view: View, seat: Seat, pack: [Note]) -> List<Guess> {
+  // A writer who has yet to make a claim is supposed to tell the truth.
+  claims = List.filled_by(seat, at => view.claims.get(at) else inner.nest[at])
+  private = appeals(pack, view.writer(seat), notes.read_on_trust(claims, inner.nest.last()))
   var chances = private.map(appeal => appeal.chance)
   if seat == view.seat {
     for edit chance in chances { chance = 1.0 }  // A relative learns nothing from their own choice.
@@ -107,7 +108,10 @@ fn wrap(inner: Guess, view: View, seat: Seat) -> List<Guess> {
 // notes that are still to be written. The chances add up to 1.
 pub fn guesses(view: View) -> List<Guess> {
   var found: List<Guess> = [Guess { nest: [], reading: none, chance: 1.0 }]
-  for seat in seats { found = found.flat_map(inner => wrap(inner, view, seat)) }
+  for seat in seats {
+    pack = view.pack(seat)
+    found = found.flat_map(inner => wrap(inner, view, seat, pack))
+  }
 
   total = found.sum(guess => guess.chance)
   for edit guess in found { guess.chance /= total }

@@ -126,14 +126,16 @@ pub fn read_all(nest: [Note]) -> List<Division> {
   divisions
 }
 
-// Reads a nest as its next writer would, if they believed everyone. They see its outermost note,
-// and go by the claims for the others. A note that has no claim yet is read as it's written.
-pub fn read_on_trust(claims: [Note], nest: [Note]) -> Reading? {
+// Returns what these notes add up to, or none if there are none.
+pub fn read(nest: [Note]) -> Reading? {
   var reading: Reading? = none
-  for at, note in nest {
-    is_hearsay = at < nest.size - 1 and at < claims.size
-    reading = read_next(reading, if is_hearsay { claims[at] } else { note })
-  }
-
+  for note in nest { reading = read_next(reading, note) }
   reading
+}
+
+// Reads a nest as its next writer would, if they believed everyone. There's a claim for each doll,
+// but they have `seen` the outermost note, if there is one, and go by that in place of its claim.
+pub fn read_on_trust(claims: [Note], seen: Note?) -> Reading? {
+  outermost = try seen
+  read_next(read(claims[..claims.size - 1]), outermost)
 }

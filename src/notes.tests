@@ -39,7 +39,6 @@ test "a swap is in the pack whichever heir is named first" (one: Relative, other
 }
 
 test "a trusting writer believes the claims, except about the note in front of them" {
-  believed =
-    read_on_trust([by_age, cut, cut], [:will([:dima, :agata, :boris, :clara]), :reversal, trade])
-  expect believed?.division == outcome([by_age, cut, trade])
+  expect read_on_trust([by_age, cut, cut], trade)?.division == outcome([by_age, cut, trade])
+  expect read_on_trust([], none) is none
 }

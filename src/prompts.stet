@@ -81,9 +81,7 @@ pub fn turn(view: View) -> Text {
   ]
   if glimpse(view) is some(line) { lines.push("  {line}") }
 
-  var heard = copy view.claims
-  if view.seen is some(seen) { heard[view.seat - 1] = seen }
-  believed = notes.read_on_trust([], heard)
+  believed = notes.read_on_trust(view.claims, view.seen)
   if believed is some(reading) {
     lines.push(
       if view.seat == 1 {
