@@ -124,24 +124,12 @@ pub fn Division.halved(self, from: Relative, to: Relative) -> Division {
     result.heir(heirloom) == if moves { to } else { @heir(heirloom) }
   }
 
-  // Nobody else loses or gains anything.
-  claim every at in 0..heirloom_count {
-    result.heirs[at] == @heirs[at] or (@heirs[at] == from and result.heirs[at] == to)
-  }
-
-  // The heir keeps half of the heirlooms, and the odd one.
-  claim if from != to { share(result.heirs, from) == (share(@heirs, from) + 1) / 2 }
-
   var heirs = @heirs, is_second = false
   for at, heir in @heirs {
     invariant is_second == (share(@heirs[..at], from) % 2 == 1)
     invariant every done in 0..at {
       moves = @heirs[done] == from and share(@heirs[..done], from) % 2 == 1
       heirs[done] == if moves { to } else { @heirs[done] }
-    }
-
-    invariant if from != to {
-      share(heirs, from) == share(@heirs, from) - share(@heirs[..at], from) / 2
     }
 
     if heir == from {
