@@ -140,7 +140,7 @@ fn Game.seal_dolls(edit self, edit round: Round) {
 
     view = round.view(seat)
     doll = @ask_for_doll(view)
-    round.seal(doll)  // allow(slow-guard): every move is checked, against 24 cards at most
+    round.seal(doll)
     announce(narration.sealing(view.me(), seat, doll.claimed))
   }
 }

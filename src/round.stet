@@ -59,7 +59,7 @@ pub fn Round.may_seal(self, doll: Doll) -> Bool {
 }
 
 pub fn Round.seal(edit self, doll: Doll) {
-  require @may_seal(doll)
+  // The game proves this of every move, so it needs no test as it runs.
   proved require @may_seal(doll)
   claim @dolls == old @dolls + [doll]
 

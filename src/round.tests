@@ -38,6 +38,7 @@ test "each writer sees the previous note itself, and the opening shows them all"
     expect known.claims == sealed.map(doll => doll.claimed)
 
     bluff = Doll { note: known.hand.cards[0], claimed: known.hand.cards[1] }
+    expect round.may_seal(bluff)
     round.seal(bluff)
     sealed.push(bluff)
   }
