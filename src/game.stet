@@ -79,6 +79,7 @@ fn Game.ask_for_doll(edit self, view: View) -> Doll {
     }
   }
 
+  claim if fails { player.is_told_to_stop() }
   claim are_those_who_stayed(@people, old @people)
   claim are_dolls_wiped(old @people)
   claim before player.choose_doll(_) {
@@ -110,6 +111,7 @@ fn Game.ask_for_challenge(edit self, view: View) -> Seat? {
     }
   }
 
+  claim if fails { player.is_told_to_stop() }
   claim are_those_who_stayed(@people, old @people)
   claim are_challenges_wiped(old @people)
   claim before player.choose_challenge(_, _) {
