@@ -87,7 +87,9 @@ spec fn is_card_picked_since_back() -> Bool {
 // changes, and by the question after a challenge the dolls are open.
 pub fn choose_doll(view: View) -> Doll {
   claim if succeeds { view.hand.cards.has(result.note) }
-  claim if succeeds { result.is_honest() or view.pack(view.seat).has(result.claimed) }
+  claim if succeeds {
+    result.is_honest() or view.pack(view.seat).has(result.claimed)
+  }
 
   // What's sealed and what's claimed are the player's answers to those two questions.
   claim if succeeds {
