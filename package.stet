@@ -1,7 +1,7 @@
 stet 55 sha384:26ddffcae810c9e652173bd82c143449b901fbec22662ef3d37be99e9c436ea6b13803723d2f2c6d0cbd96cded67af8a
 
 // The game uses no files, hosts or programs.
-limits src/main.stet
+limits src
   // Whoever chooses a move is handed a View, and can't get another or open the dolls.
   only src/game may use src/round.Round.view
   only src/game may use src/round.Round.open
