@@ -24,10 +24,10 @@
 - Hands and keepsakes are dealt afresh each round, and a seed deals the same ones whoever plays. Two relatives can long for the same keepsake, and it's worth as much to each.
 - Any note of the writer's pack can be claimed, even if it isn't in their hand.
 - A reversal undoes another reversal as it does any note. Halving a gift of one heirloom moves nothing.
-- Each relative may challenge one claim in a round, and decides without hearing the other challenges.
+- Each relative decides on their challenge without hearing the others'.
 - A score can go below 0.
 - A computer remembers no earlier round, so it knows neither the scores nor who has lied before.
-- A determined cheat is left to their honor. One who passes `--seed`, or tries all billion seeds, can learn the hidden notes from a second copy.
+- The game picks one of a billion seeds. A determined cheat could find it by trying them all, and is left to their honor.
 
 ### Replies
 - A reply is read in any case. Commas, a full stop after a word, `'s` and the filler words `and`, `gift`, `gifts`, `note`, `the`, `to`, `with` and `within` are ignored, so `quit,` quits and `to pass` passes.
@@ -35,10 +35,10 @@
 - Only a name can be shortened. `help`, `quit` and `back` aside, a word is understood only at the question that README.md lists it for.
 
 ### A shared terminal
-- Private turns come in seat order. "Press Enter to change seats" is asked once for the whole table.
+- Private turns for challenges come in seat order, as those for dolls do. "Press Enter to change seats" is asked once for the whole table.
 - A reprint has the totals, oldest relative first, and then this round's heading and the claims so far.
-- `quit`, the end of the input and input that can't be read end the game for everyone. During a private turn they wipe first, and reprint nothing.
-- Leaving neither shows a secret nor wipes. The computer makes the choice that the handover was for, and the relative can still win.
+- If `quit` or the end of the input, or input that can't be read, ends the game in a private turn, nothing is reprinted after the wipe.
+- Leaving shows none of the leaver's secrets, and brings no wipe. The computer makes the choice that the handover was for, and the relative can still win.
 - In a game that began with two or more people, the last one who remains still gets a reminder at each challenge.
 
 ### The command

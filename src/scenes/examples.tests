@@ -44,3 +44,15 @@ test "the owner's example games are printed exactly" with scenarios {
     expect played.stderr.contains("ended") == (exit_code == 1)
   })
 }
+
+const readme: [u8] = embed "../../README.md"
+
+test "README.md's example runs as shown" with scenarios {
+  (typed, arguments) = ("2\n3\nboris\nquit\n", "--seed 1")
+  page = readme.utf8_lossy()
+  expect page.contains("printf '{typed.replace("\n", `\n`)}' | tmp/main {arguments} | sed ")
+  with_game(() => {
+    rounds = run_command(arguments, input: typed).stdout.cut_text("=====").1 else panic("no round")
+    expect page.contains("```text\n====={rounds}```")
+  })
+}
